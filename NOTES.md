@@ -1,0 +1,18 @@
+# Notes
+
+## Open questions
+- **Does the hoist work in a power cut?** Taken as no, unless the file says that it's hand-worked.
+- **When has a stored block melted?** Taken as a fixed number of hours after its harvest, which the
+  ice house enters. Until then it sells as a whole block.
+- **Who gets scarce ice?** Taken as the boat that leaves first, even if it gets only part of its order.
+- **Should the tank be left full for orders that haven't come in yet?** Taken as no.
+
+## Rules that must always hold
+1. A block with a liquid core never fills an order.
+2. The cans on a frame are lifted together.
+3. The hoist moves one frame at a time, and an electric hoist never works in a power cut.
+4. Blocks harvested always equal blocks sold, stored and written off as melted.
+5. No boat is promised ice that won't be in the store when it leaves, and every block that it
+   doesn't get is shown as a shortfall.
+6. Cold is never free: the heat of every refill goes into the brine, and the compressor takes out no
+   more than its capacity, and nothing in a power cut.
