@@ -1,0 +1,99 @@
+// Reads the file that the ice house fills in, and checks that its parts agree.
+import json { Json }
+import scan
+import ./can { Can, Millimetres }
+import ./clock { Span, Time }
+import ./plant {
+  Blocks, CanId, CompressorSpec, Contents, Frame, HoistSpec, Order, Plant, Stock, StoreSpec,
+  TankSpec,
+}
+
+pub data Invalid { message: Text }
+
+type Name = Text where not it.is_blank(), "can't be blank"
+
+data CanEntry { name: Name, width_mm: Millimetres, length_mm: Millimetres, depth_mm: Millimetres }
+data FrameEntry { name: Name, can: Name, cans: Blocks, holds: Contents = :empty }
+data StockEntry { can: Name, blocks: Blocks, harvested: Time }
+data OrderEntry { boat: Name, departs: Time, can: Name, blocks: Blocks }
+data CutEntry { from: Time, to: Time } where from.minute < to.minute, "must end after it begins"
+
+data Entries is Json {
+  start: Time,
+  tank: TankSpec,
+  compressor: CompressorSpec,
+  hoist: HoistSpec = HoistSpec {},
+  store: StoreSpec = StoreSpec {},
+  cans: List<CanEntry>,
+  frames: List<FrameEntry>,
+  stock: List<StockEntry> = [],
+  power_cuts: List<CutEntry> = [],
+  orders: List<OrderEntry>,
+}
+
+fn decode(source: [u8]) -> Entries {
+  text = source.utf8() else fail Invalid { message: "the input isn't UTF-8 text" }
+  json.decode_strict<Entries>(text) catch e {
+    offset = e.offset else fail Invalid { message: "{e}" }
+    fail Invalid { message: "line {scan.position(text, offset).line}: {e}" }
+  }
+}
+
+fn check_distinct(things: Str, names: [Text]) {
+  var seen = Set<Text>()
+  for name in names {
+    if seen.has(name) {
+      fail Invalid { message: "two {things} are named \"{name}\"" }
+    }
+
+    seen.add(name)
+  }
+}
+
+fn Entries.find_can(self, name: Str) -> CanId {
+  @cans.find_where(entry => entry.name == name)
+    else fail Invalid { message: "no can is named \"{name}\"" }
+}
+
+fn CanEntry.to_can(self) -> Can {
+  Can { name: @name, width_mm: @width_mm, length_mm: @length_mm, depth_mm: @depth_mm }
+}
+
+fn Entries.to_frame(self, entry: FrameEntry) -> Frame {
+  Frame { name: entry.name, can: @find_can(entry.can), cans: entry.cans, holds: entry.holds }
+}
+
+fn Entries.to_stock(self, entry: StockEntry) -> Stock {
+  if entry.harvested.minute > @start.minute {
+    fail Invalid { message: "stock is harvested at {entry.harvested}, after the start" }
+  }
+
+  Stock { can: @find_can(entry.can), blocks: entry.blocks, harvested: entry.harvested.minute }
+}
+
+fn Entries.to_order(self, entry: OrderEntry) -> Order {
+  departs = entry.departs.minute
+  if departs < @start.minute {
+    fail Invalid { message: "\"{entry.boat}\" departs at {entry.departs}, before the start" }
+  }
+
+  Order { boat: entry.boat, departs, can: @find_can(entry.can), blocks: entry.blocks }
+}
+
+pub fn parse(source: [u8]) -> Plant {
+  entries = decode(source)
+  check_distinct("cans", entries.cans.map(entry => "{entry.name}"))
+  check_distinct("frames", entries.frames.map(entry => "{entry.name}"))
+  Plant {
+    start: entries.start.minute,
+    tank: entries.tank,
+    compressor: entries.compressor,
+    hoist: entries.hoist,
+    store: entries.store,
+    cans: entries.cans.map(entry => entry.to_can()),
+    frames: entries.frames.map(entry => entries.to_frame(entry)),
+    stock: entries.stock.map(entry => entries.to_stock(entry)).sorted_by(stock => stock.harvested),
+    power_cuts: entries.power_cuts.map(cut => Span { start: cut.from.minute, end: cut.to.minute }),
+    orders: entries.orders.map(entry => entries.to_order(entry)).sorted_by(order => order.departs),
+  }
+}

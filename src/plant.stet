@@ -1,0 +1,78 @@
+// The ice house and what's asked of it. None of this changes while a plan is made.
+import json { Json }
+import ./can { Can, Millimetres }
+import ./clock { Minute, Span }
+
+// These ranges are far wider than any real plant. They keep the arithmetic finite.
+pub type Blocks = Int where 1 <= it <= 1_000_000
+type Litres = F64 where 1.0 <= it <= 1e9, "must be 1 to 1000000000"
+type Rating = F64 where 0.0 <= it <= 1e6, "must be 0 to 1000000"
+type WallRating = F64 where 10.0 <= it <= 1e6, "must be 10 to 1000000"
+type Celsius = F64 where -50.0 <= it <= 60.0, "must be -50 to 60"
+type FreezingCelsius = F64 where -50.0 <= it <= -1.0, "must be -50 to -1"
+type WaterCelsius = F64 where 0.0 <= it <= 60.0, "must be 0 to 60"
+type JobMinutes = Int where 1 <= it <= 1_000_000
+type Hours = Int where 1 <= it <= 1_000_000
+
+// Positions in a Plant's lists.
+pub type CanId = Size
+pub type FrameId = Size
+pub type OrderId = Size
+
+pub data TankSpec is Json {
+  brine_litres: Litres,
+  start_c: Celsius,
+  setpoint_c: FreezingCelsius,
+  water_c: WaterCelsius = 28.0,
+  air_c: Celsius = 30.0,
+  leak_w_per_c: Rating = 30.0,
+  agitator_kw: Rating = 0.75,
+  // Heat transfer through a can's wall, with the agitator running and with it stopped.
+  stirred_w_per_m2_c: WallRating = 120.0,
+  still_w_per_m2_c: WallRating = 60.0,
+}
+
+pub data CompressorSpec is Json { cooling_kw: Rating, electric_kw: Rating }
+
+pub data HoistSpec is Json {
+  harvest_minutes: JobMinutes = 10,
+  refill_minutes: JobMinutes = 10,
+  needs_power: Bool = true,
+}
+
+pub data StoreSpec is Json { keeps_hours: Hours = 12 }
+
+pub fn StoreSpec.keeps_minutes(self) -> Int { @keeps_hours * 60 }
+
+// What a frame's cans hold at the start.
+pub type Contents = empty | water | ice_mm(Millimetres) | solid
+
+pub Contents is Json
+
+// A row of identical cans.
+pub data Frame { name: Text, can: CanId, cans: Blocks, holds: Contents }
+
+// Blocks that are in the store at the start.
+pub data Stock { can: CanId, blocks: Blocks, harvested: Minute }
+
+pub data Order { boat: Text, departs: Minute, can: CanId, blocks: Blocks }
+
+pub data Plant {
+  start: Minute,
+  tank: TankSpec,
+  compressor: CompressorSpec,
+  hoist: HoistSpec,
+  store: StoreSpec,
+  cans: List<Can>,
+  frames: List<Frame>,
+  stock: List<Stock>,  // Oldest first.
+  power_cuts: List<Span>,
+  orders: List<Order>,  // In order of departure.
+}
+
+// The plan ends when the last boat leaves.
+pub fn Plant.end(self) -> Minute { @orders.last()?.departs else @start }
+
+pub fn Plant.has_power(self, during: Span) -> Bool {
+  not @power_cuts.any(cut => cut.overlaps(during))
+}
