@@ -1,0 +1,86 @@
+// Plants for the tests. They start at minute 0.
+import ./can { Can }
+import ./clock { Span }
+import ./plant {
+  Blocks, CompressorSpec, Contents, Frame, HoistSpec, Order, Plant, Stock, StoreSpec, TankSpec,
+}
+
+// A plant with a frame of ten 25 kg cans for each of `frames`. Each order is an hour and a number
+// of blocks.
+pub fn plant_with(frames: [Contents], orders: [(Int, Blocks)] = []) -> Plant {
+  Plant {
+    start: 0,
+    tank: TankSpec { brine_litres: 2000.0, start_c: -12.0, setpoint_c: -12.0 },
+    compressor: CompressorSpec { cooling_kw: 6.0, electric_kw: 3.0 },
+    hoist: HoistSpec {},
+    store: StoreSpec {},
+    cans: [
+      Can { name: "25kg", width_mm: 150, length_mm: 250, depth_mm: 667 },
+      Can { name: "6kg", width_mm: 60, length_mm: 200, depth_mm: 500 },
+    ],
+    frames: List.filled_by(frames.size, id => Frame {
+      name: "F{id}",
+      can: 0,
+      cans: 10,
+      holds: frames[id],
+    }),
+    stock: [],
+    power_cuts: [],
+    orders: orders.map(((hour, blocks)) => Order {
+      boat: "B{hour}",
+      departs: hour * 60,
+      can: 0,
+      blocks,
+    }),
+  }
+}
+
+// Narrow ranges make ties and overlaps common.
+type Hour = Int where 0 <= it <= 30
+type Few = Int where 1 <= it <= 15
+type EitherCan = Int where 0 <= it <= 1
+
+// The choices from which a test generates a plant.
+pub data Sketch {
+  frames: List<(EitherCan, Few, Contents)>,
+  orders: List<(Hour, EitherCan, Few)>,
+  stock: List<(Hour, EitherCan, Few)>,
+  cuts: [(Hour, Few)?; 3],
+  brine: Few,
+  cooling_kw: Hour,
+  keeps_hours: Few,
+  harvest_minutes: Few,
+  refill_minutes: Few,
+  needs_power: Bool,
+}
+
+pub fn Sketch.to_plant(self) -> Plant {
+  var made = plant_with([])
+  made.tank.brine_litres = F64(@brine.pow(3))
+  made.compressor.cooling_kw = F64(@cooling_kw)
+  made.store.keeps_hours = @keeps_hours
+  made.hoist = HoistSpec {
+    harvest_minutes: 5 * @harvest_minutes,
+    refill_minutes: @refill_minutes,
+    needs_power: @needs_power,
+  }
+
+  for id, (size, cans, holds) in @frames {
+    made.frames.push(Frame { name: "F{id}", can: size, cans, holds })
+  }
+
+  for id, (hour, size, blocks) in @orders.sorted() {
+    made.orders.push(Order { boat: "B{id}", departs: hour * 60, can: size, blocks })
+  }
+
+  for (age, size, blocks) in reverse @stock.sorted() {
+    made.stock.push(Stock { can: size, blocks, harvested: -age * 60 })
+  }
+
+  for cut in @cuts {
+    (hour, length) = cut else continue
+    made.power_cuts.push(Span { start: hour * 60, end: hour * 60 + length * 25 })
+  }
+
+  made
+}

@@ -1,0 +1,71 @@
+import ./samples { Sketch, plant_with }
+
+fn minutes_until_first_is_solid(plant: Plant) -> Int {
+  var tank = Tank(plant), minutes = 0
+  while not tank.is_solid(0) {
+    tank.run_minute(true)
+    minutes += 1
+  }
+
+  minutes
+}
+
+test "each warm frame slows the others" {
+  alone = minutes_until_first_is_solid(plant_with([:ice_mm(40), :empty, :empty]))
+  beside_one = minutes_until_first_is_solid(plant_with([:ice_mm(40), :water, :empty]))
+  beside_two = minutes_until_first_is_solid(plant_with([:ice_mm(40), :water, :water]))
+  expect alone + 30 < beside_one and beside_one + 30 < beside_two
+}
+
+test "an ample compressor holds the setpoint, so a can freezes as in steady brine" {
+  var ample = plant_with([:water, :water])
+  ample.compressor.cooling_kw = 1000.0
+  expect minutes_until_first_is_solid(ample) == ample.cans[0].minutes_to_freeze(28.0, -12.0, 120.0)
+}
+
+test "an idle tank pays only for its leak and its agitator" {
+  idle = plant_with([])
+  var tank = Tank(idle)
+  for _ in 0..600 { tank.run_minute(true) }
+
+  // 30 W for each of 42 degrees, plus 0.75 kW, is 2.01 kW of heat, at 2 kW of cold for each kW.
+  expect (tank.compressor_kwh() - 10.05).abs() < 1e-6
+  expect (tank.kwh() - 17.55).abs() < 1e-6
+}
+
+test "a long power cut uses no electricity, and thaws solid blocks" {
+  dark = plant_with([:solid])
+  var tank = Tank(dark)
+  for _ in 0..48 * 60 { tank.run_minute(false) }
+  expect tank.kwh() == 0.0 and tank.brine_c > 0.0 and not tank.is_solid(0)
+}
+
+fn Tank.total_joules(self) -> F64 {
+  var total = @brine_c * @plant.tank.brine_litres * 3900.0
+  for id, held in @heats {
+    if held is some(heat) { total += heat * F64(@plant.frames[id].cans) }
+  }
+
+  total
+}
+
+test "every joule is accounted for, and the compressor stays within its capacity" (
+  sketch: Sketch,
+  power_by_hour: [Bool; 8],
+) {
+  made = sketch.to_plant()
+  var tank = Tank(made)
+  for minute in 0..8 * 60 {
+    has_power = power_by_hour[minute / 60]
+    (joules_before, ran_before) = (tank.total_joules(), tank.compressor_minutes)
+    tank.run_minute(has_power)
+
+    ran = tank.compressor_minutes - ran_before
+    expect 0.0 <= ran <= if has_power { 1.0 + 1e-9 } else { 0.0 }
+    agitator_watts = if has_power { 750.0 } else { 0.0 }
+    watts =
+      30.0 * (30.0 - tank.brine_c) + agitator_watts - ran * made.compressor.cooling_kw * 1000.0
+    expect (tank.total_joules() - joules_before - watts * 60.0).abs() < 0.01
+    expect -12.000_001 < tank.brine_c
+  }
+}
