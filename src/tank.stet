@@ -51,7 +51,10 @@ pub fn Tank.frames_freezing(self) -> Int {
   @heats.count(held => held is some(heat) and not is_solid(heat))
 }
 
-pub fn Tank.lift(edit self, frame: FrameId) { @heats[frame] = none }
+// Empties a frame, and returns the heat that each of its cans held.
+pub fn Tank.lift(edit self, frame: FrameId) -> Joules {
+  @heats[frame].take() else panic("only a frame that's in the brine is lifted")
+}
 
 pub fn Tank.lower_filled(edit self, frame: FrameId) {
   @heats[frame] = @plant.cans[@plant.frames[frame].can].heat_when_filled(@plant.tank.water_c)

@@ -1,0 +1,159 @@
+// The ice house at work: the tank, the hoist and the store on one clock.
+//
+// Every schedule is made by calling a House's methods, so its claims hold however clever or
+// mistaken the planner is.
+import ./can { Joules }
+import ./clock { Minute, Span }
+import ./plant { CanId, FrameId, Plant, Stock }
+import ./shelf { Lot, Shelf }
+import ./tank { Tank }
+
+// What came out of a frame. `heat` is that of each block.
+pub data Harvest { can: CanId, blocks: Size, heat: Joules }
+
+pub type Task = harvest(Harvest) | refill
+
+// One turn of the hoist. `brine_c` is measured as it begins.
+pub data Job { frame: FrameId, task: Task, span: Span, brine_c: F64 }
+
+pub data Sale { can: CanId, blocks: Size, short: Size }
+
+spec fn opening_blocks(stock: [Stock], can: Int) -> Int {
+  stock.sum(lot => if lot.can == can { lot.blocks } else { 0 })
+}
+
+spec fn hoisted_blocks(jobs: [Job], can: Int) -> Int {
+  jobs.sum(job => if job.task is :harvest(harvest) and harvest.can == can {
+    harvest.blocks
+  } else {
+    0
+  })
+}
+
+spec fn loaded_blocks(sales: [Sale], can: Int) -> Int {
+  sales.sum(sale => if sale.can == can { sale.blocks } else { 0 })
+}
+
+pub type House {
+  pub readonly plant: read Plant,
+  pub readonly now: Minute,
+  pub readonly tank: Tank,
+  pub readonly shelves: List<Shelf>,  // One for each size of can.
+  pub readonly jobs: List<Job> = [],
+  pub readonly sales: List<Sale> = [],  // One for each order whose boat has left.
+}
+  // A harvest takes every can on the frame, and none of them has a liquid core.
+  claim every job in @jobs {
+    if job.task is :harvest(harvest) {
+      job.frame < @plant.frames.size
+        and harvest.can == @plant.frames[job.frame].can
+        and harvest.blocks == @plant.frames[job.frame].cans
+        and harvest.heat <= 0.0
+    }
+  }
+  // The hoist moves one frame at a time.
+  claim every job in @jobs { job.span.start < job.span.end <= @now }
+  claim every later in 0..@jobs.size {
+    every earlier in 0..later { @jobs[earlier].span.end <= @jobs[later].span.start }
+  }
+  // An electric hoist never works in a power cut.
+  claim if @plant.hoist.needs_power {
+    every job in @jobs {
+      every cut in @plant.power_cuts { job.span.end <= cut.start or cut.end <= job.span.start }
+    }
+  }
+  // Ice enters the books only as opening stock or from the hoist, and is sold only to boats.
+  claim every can, shelf in @shelves {
+    shelf.harvested == opening_blocks(@plant.stock, can) + hoisted_blocks(@jobs, can)
+  }
+  claim every can, shelf in @shelves { shelf.sold == loaded_blocks(@sales, can) }
+  // Each block that a boat ordered is either loaded, in the right size, or counted as short.
+  claim @sales.size <= @plant.orders.size
+  claim every id, sale in @sales {
+    sale.can == @plant.orders[id].can and sale.blocks + sale.short == @plant.orders[id].blocks
+  }
+
+fn fresh_lot(plant: Plant, blocks: Size, harvested: Minute) -> Lot {
+  Lot { blocks, good_until: harvested + plant.store.keeps_minutes() }
+}
+
+pub fn House.new(plant: Plant) -> House {
+  var shelves = List.filled(plant.cans.size, Shelf())
+  for at, stock in plant.stock {
+    invariant every can, shelf in shelves {
+      shelf.sold == 0 and shelf.harvested == opening_blocks(plant.stock[..at], can)
+    }
+
+    shelves[stock.can].add(fresh_lot(plant, stock.blocks, stock.harvested))
+  }
+
+  House { plant, now: plant.start, tank: Tank(plant), shelves }
+}
+
+fn House.load_departing_boats(edit self) {
+  while @plant.orders.get(@sales.size) is some(order) and order.departs <= @now {
+    blocks = @shelves[order.can].sell(order.blocks, @now)
+    @sales.push(Sale { can: order.can, blocks, short: order.blocks - blocks })
+  }
+}
+
+// Boats load as their minute passes, so a harvest that ends just as one departs is in time for it.
+pub fn House.pass_minute(edit self) {
+  claim @now == old @now + 1
+
+  @load_departing_boats()
+  @tank.run_minute(@plant.has_power(Span { start: @now, end: @now + 1 }))
+  @now += 1
+}
+
+pub fn House.wait_until(edit self, time: Minute) {
+  claim @now >= time
+
+  while @now < time { @pass_minute() }
+}
+
+fn House.can_hoist(self, minutes: Int) -> Bool {
+  span = Span { start: @now, end: @now + minutes }
+  span.end <= @plant.end() and (not @plant.hoist.needs_power or @plant.has_power(span))
+}
+
+pub fn House.can_harvest(self, frame: FrameId) -> Bool {
+  @tank.is_solid(frame) and @can_hoist(@plant.hoist.harvest_minutes)
+}
+
+pub fn House.can_refill(self, frame: FrameId) -> Bool {
+  @tank.is_empty(frame) and @can_hoist(@plant.hoist.refill_minutes)
+}
+
+// The frame leaves the brine as the job begins, and its blocks reach the store as the job ends.
+pub fn House.harvest(edit self, frame: FrameId) {
+  require @can_harvest(frame)
+
+  span = Span { start: @now, end: @now + @plant.hoist.harvest_minutes }
+  brine_c = @tank.brine_c
+  heat = @tank.lift(frame)
+  harvest = Harvest { can: @plant.frames[frame].can, blocks: @plant.frames[frame].cans, heat }
+  @wait_until(span.end)
+  @shelves[harvest.can].add(fresh_lot(@plant, harvest.blocks, span.end))
+  @jobs.push(Job { frame, task: :harvest(harvest), span, brine_c })
+}
+
+// The warm cans enter the brine as the job ends.
+pub fn House.refill(edit self, frame: FrameId) {
+  require @can_refill(frame)
+
+  span = Span { start: @now, end: @now + @plant.hoist.refill_minutes }
+  brine_c = @tank.brine_c
+  @wait_until(span.end)
+  @tank.lower_filled(frame)
+  @jobs.push(Job { frame, task: :refill, span, brine_c })
+}
+
+// Sees the remaining boats off, and closes the books.
+pub fn House.finish(edit self) {
+  @wait_until(@plant.end())
+  @load_departing_boats()
+  for edit shelf in @shelves { shelf.write_off_melted(@now) }
+}
+
+pub fn House.blocks_short(self) -> Int { @sales.sum(sale => sale.short) }

@@ -1,0 +1,43 @@
+import ./samples { plant_with }
+
+test "a frame with the thinnest liquid core can't be harvested" {
+  made = plant_with([:ice_mm(74), :ice_mm(75), :water, :empty], [(1, 10)])
+  house = House(made)
+  expect [0, 1, 2, 3].map(frame => house.can_harvest(frame)) == [false, true, false, false]
+  expect [0, 1, 2, 3].map(frame => house.can_refill(frame)) == [false, false, false, true]
+}
+
+test "a harvest is in time for a boat only if it has ended when the boat leaves" {
+  (begins, loaded) = each((50, 7), (51, 0))
+  made = plant_with([:solid], [(1, 7), (2, 1)])
+  var house = House(made)
+  house.wait_until(begins)
+  house.harvest(0)
+  house.finish()
+  expect house.sales.map(sale => (sale.blocks, sale.short)) == [(loaded, 7 - loaded), (1, 0)]
+  expect house.shelves[0].stored() == 9 - loaded
+}
+
+test "an electric hoist starts no job that a power cut would interrupt" {
+  (begins, is_clear) = each((20, true), (21, false), (39, false), (40, true))
+  var made = plant_with([:solid, :empty], [(2, 1)])
+  made.power_cuts = [Span { start: 30, end: 40 }]
+  made.hoist.needs_power = each(true, false)
+  var house = House(made)
+  house.wait_until(begins)
+  expect house.can_harvest(0) == (is_clear or not made.hoist.needs_power)
+  expect house.can_refill(1) == house.can_harvest(0)
+}
+
+test "opening stock is sold while it lasts, and then written off" {
+  var made = plant_with([], [(0, 2), (2, 3), (3, 4)])
+  made.stock = [
+    Stock { can: 0, blocks: 9, harvested: -600 },
+    Stock { can: 1, blocks: 5, harvested: -600 },
+  ]
+  var house = House(made)
+  house.finish()
+  expect house.sales.map(sale => sale.short) == [0, 0, 4]
+  expect house.shelves.map(shelf => (shelf.harvested, shelf.sold, shelf.melted))
+    == [(9, 5, 4), (5, 0, 5)]
+}
