@@ -2,6 +2,10 @@ fn can_of(width_mm: Millimetres, length_mm: Millimetres) -> Can {
   Can { name: "test", width_mm, length_mm, depth_mm: 1000 }
 }
 
+fn Can.minutes_from_water(self, water_c: F64, brine_c: F64) -> Int {
+  @minutes_to_freeze(@heat_when_filled(water_c), brine_c, 120.0)
+}
+
 expect (can_of(100, 250).kg() - 25.0).abs() < 1e-9
 expect (can_of(100, 250).temperature(can_of(100, 250).heat_when_filled(28.0)) - 28.0).abs() < 1e-9
 
@@ -24,7 +28,7 @@ test "the front moves inward, and thicker ice passes less heat" {
 
 test "a long, thin can freezes within 3% of Plank's equation for a slab" {
   seconds = 1000.0 * 334_000.0 / 10.0 * (0.1 / (2.0 * 120.0) + 0.1 * 0.1 / (8.0 * 2.22))
-  minutes = can_of(100, 5000).minutes_to_freeze(0.0, -10.0, 120.0)
+  minutes = can_of(100, 5000).minutes_from_water(0.0, -10.0)
   expect (F64(minutes) * 60.0 / seconds - 1.0).abs() < 0.03
 }
 
@@ -33,11 +37,11 @@ test "usual cans freeze within 10% of the rule of thumb for can ice" {
   brine_c = each(-8.0, -10.0, -12.0)
   width = F64(width_mm) / 1000.0
   hours = 4540.0 * width * (width + 0.026) / -brine_c
-  minutes = can_of(width_mm, 2 * width_mm).minutes_to_freeze(20.0, brine_c, 120.0)
+  minutes = can_of(width_mm, 2 * width_mm).minutes_from_water(20.0, brine_c)
   expect (F64(minutes) / 60.0 / hours - 1.0).abs() < 0.1
 }
 
 test "a square can, whose core shrinks to a point, freezes sooner than a longer one" {
-  expect can_of(200, 200).minutes_to_freeze(28.0, -10.0, 120.0)
-    < can_of(200, 300).minutes_to_freeze(28.0, -10.0, 120.0)
+  expect can_of(200, 200).minutes_from_water(28.0, -10.0)
+    < can_of(200, 300).minutes_from_water(28.0, -10.0)
 }

@@ -20,7 +20,8 @@ test "each warm frame slows the others" {
 test "an ample compressor holds the setpoint, so a can freezes as in steady brine" {
   var ample = plant_with([:water, :water])
   ample.compressor.cooling_kw = 1000.0
-  expect minutes_until_first_is_solid(ample) == ample.cans[0].minutes_to_freeze(28.0, -12.0, 120.0)
+  fresh = ample.cans[0].heat_when_filled(28.0)
+  expect minutes_until_first_is_solid(ample) == ample.cans[0].minutes_to_freeze(fresh, -12.0, 120.0)
 }
 
 test "an idle tank pays only for its leak and its agitator" {

@@ -1,0 +1,199 @@
+// Decides what the hoist does next, by following one set of tactics from the start to the last
+// boat.
+import ./clock { Minute }
+import ./house { House }
+import ./plant { CanId, FrameId, OrderId, Plant }
+import ./shelf { Lot }
+
+// Which frame gets the hoist when several are waiting for it. `keep_full` makes all the ice that it
+// can, and the others make it only for the boats' orders.
+pub table HarvestOrder | label: Str {
+  next_boat            | "next-boat"
+  rotation             | "rotation"
+  biggest_first        | "biggest-first"
+  best_fit             | "best-fit"
+  keep_full            | "keep-full"
+}
+
+// From `from` until the store can fill this order or its boat leaves, no warm cans enter the brine.
+pub data Pause { order: OrderId, from: Minute }
+
+pub data Tactics {
+  order: HarvestOrder,
+  // Refills wait while this many frames are freezing.
+  max_freezing: Int,
+  // A frame is filled for a boat only if it has this share of its ideal freezing time to be ready
+  // in.
+  allowance_percent: Int = 100,
+  // A refill waits until its time to spare, beyond that allowance, is down to this share.
+  slack_percent: Int? = none,
+  // Blocks stay in the brine until their boat leaves within this share of their life in the store.
+  lead_percent: Int = 100,
+  pauses: List<Pause> = [],
+}
+
+// Blocks that a boat would leave without, as things stand.
+data Need { departs: Minute, blocks: Int }
+
+type Foreman {
+  tactics: Tactics,
+  house: House,
+  ideal_minutes: List<Int>,  // For each size of can, how long it takes to freeze at best.
+  solid_from: List<Minute>,  // For each frame in the brine, the soonest that it could be solid.
+  last_moved: List<Minute>,
+}
+
+fn Foreman.new(plant: Plant, tactics: Tactics) -> Foreman {
+  house = House(plant)
+  coldest_c = min(plant.tank.setpoint_c, plant.tank.start_c)
+  wall = plant.tank.stirred_w_per_m2_c
+  ideal_minutes = plant.cans.map(
+    size => size.minutes_to_freeze(size.heat_when_filled(plant.tank.water_c), coldest_c, wall)
+  )
+  var solid_from = List.filled(plant.frames.size, plant.start)
+  for id, frame in plant.frames {
+    heat = house.tank.heats[id] else continue
+    solid_from[id] += plant.cans[frame.can].minutes_to_freeze(heat, coldest_c, wall)
+  }
+
+  Foreman {
+    tactics,
+    house,
+    ideal_minutes,
+    solid_from,
+    last_moved: List.filled(plant.frames.size, plant.start),
+  }
+}
+
+// The earliest that a harvest for a boat may end.
+fn Foreman.harvest_time(self, departs: Minute) -> Minute {
+  departs - @house.plant.store.keeps_minutes() * @tactics.lead_percent / 100
+}
+
+// Rehearses the coming sales of one size, to find the first boat that leaves at `from` or later and
+// would be short. The frames in `coming` are counted on too, in that order.
+fn Foreman.first_need(self, can: CanId, from: Minute, coming: [FrameId]) -> Need? {
+  plant = @house.plant
+  var shelf = copy @house.shelves[can], frames_used = 0
+  for order in plant.orders[@house.sales.size..] {
+    if order.can != can { continue }
+    var lacking = order.blocks - shelf.sell(order.blocks, order.departs)
+    while lacking > 0 and coming.get(frames_used) is some(frame) {
+      ready = max(@solid_from[frame], @house.now) + plant.hoist.harvest_minutes
+      if ready > order.departs { break }
+      good_until = max(ready, @harvest_time(order.departs)) + plant.store.keeps_minutes()
+      shelf.add(Lot { blocks: plant.frames[frame].cans, good_until })
+      lacking -= shelf.sell(lacking, order.departs)
+      frames_used += 1
+    }
+
+    if lacking > 0 and order.departs >= from {
+      return Need { departs: order.departs, blocks: lacking }
+    }
+  }
+
+  none
+}
+
+// The boat that a harvest of this size would be for, if it began now.
+fn Foreman.harvest_need(self, can: CanId) -> Need? {
+  ready = @house.now + @house.plant.hoist.harvest_minutes
+  need = try @first_need(can, ready, [])
+  if ready >= @harvest_time(need.departs) { need } else { none }
+}
+
+// The boat that a refill of this size would be for, if it began now.
+fn Foreman.refill_need(self, can: CanId) -> Need? {
+  plant = @house.plant
+  var coming = List<FrameId>()
+  for id, frame in plant.frames {
+    if frame.can == can and not @house.tank.is_empty(id) { coming.push(id) }
+  }
+
+  coming.sort_by(id => @solid_from[id])
+  freezing = @ideal_minutes[can] * @tactics.allowance_percent / 100
+  ready = @house.now + plant.hoist.refill_minutes + freezing + plant.hoist.harvest_minutes
+  need = try @first_need(can, ready, coming)
+  slack_percent = @tactics.slack_percent else return need
+  if need.departs - ready <= @ideal_minutes[can] * slack_percent / 100 { need } else { none }
+}
+
+fn Foreman.is_in_force(self, pause: Pause) -> Bool {
+  order = @house.plant.orders[pause.order]
+  pause.from <= @house.now < order.departs
+    and @first_need(order.can, order.departs, [])?.departs == order.departs
+}
+
+fn Foreman.refills_wait(self) -> Bool {
+  @house.tank.frames_freezing() >= @tactics.max_freezing
+    or @tactics.pauses.any(pause => @is_in_force(pause))
+}
+
+// The frames that the hoist could usefully move now, each with the need that it would meet.
+fn Foreman.waiting_frames(self) -> List<(FrameId, Need)> {
+  plant = @house.plant
+  refills_wait = @refills_wait()
+  var waiting = List<(FrameId, Need)>()
+  for can in 0..plant.cans.size {
+    harvest_need = @harvest_need(can)
+    refill_need = if refills_wait { none } else { @refill_need(can) }
+    for id, frame in plant.frames {
+      if frame.can != can { continue }
+      if harvest_need is some(need) and @house.can_harvest(id) { waiting.push((id, need)) }
+      if refill_need is some(need) and @house.can_refill(id) { waiting.push((id, need)) }
+    }
+  }
+
+  waiting
+}
+
+// Of the waiting frames, the one that ranks lowest. A tie goes to the one that's listed first.
+fn Foreman.first_waiting(self, rank: fn(FrameId, Need) -> (Int, Int)) -> FrameId? {
+  @waiting_frames().min_by(((id, need)) => (rank(id, need), id)).map(((id, _)) => id)
+}
+
+fn Foreman.longest_unmoved(self) -> FrameId? {
+  var movable = List<FrameId>()
+  for id in 0..@last_moved.size {
+    if @house.can_harvest(id) or @house.can_refill(id) { movable.push(id) }
+  }
+
+  movable.min_by(id => @last_moved[id])
+}
+
+fn Foreman.next_frame(self) -> FrameId? {
+  frames = @house.plant.frames
+  match @tactics.order {
+    :next_boat => @first_waiting((id, need) => (need.departs, -frames[id].cans))
+    :rotation => @first_waiting((id, _) => (@last_moved[id], 0))
+    :biggest_first => @first_waiting((id, need) => (-frames[id].cans, need.departs))
+    :best_fit => @first_waiting((id, need) => ((frames[id].cans - need.blocks).abs(), need.departs))
+    :keep_full => @longest_unmoved()
+  }
+}
+
+// Returns the house as it stands when the last boat has left.
+pub fn run(plant: Plant, tactics: Tactics) -> House {
+  var foreman = Foreman(plant, tactics)
+  while foreman.house.now < plant.end() {
+    if foreman.next_frame() is some(frame) {
+      foreman.move(frame)
+    } else {
+      foreman.house.pass_minute()
+    }
+  }
+
+  foreman.house.finish()
+  foreman.house
+}
+
+fn Foreman.move(edit self, frame: FrameId) {
+  if @house.tank.is_empty(frame) {
+    @house.refill(frame)
+    @solid_from[frame] = @house.now + @ideal_minutes[@house.plant.frames[frame].can]
+  } else {
+    @house.harvest(frame)
+  }
+
+  @last_moved[frame] = @house.now
+}

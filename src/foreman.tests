@@ -1,0 +1,62 @@
+import ./clock { Span }
+import ./samples { plant_with }
+
+const plain = Tactics { order: :next_boat, max_freezing: 99 }
+
+fn refills(house: House) -> List<Minute> {
+  house.jobs.filter(job => job.task is :refill).map(job => job.span.start)
+}
+
+test "fills only the frames that the orders need" {
+  made = plant_with([:empty, :empty, :empty], [(24, 15)])
+  house = run(made, plain)
+  expect refills(house) == [0, 10] and house.blocks_short() == 0
+  expect refills(run(made, Tactics { ..plain, order: :keep_full })).size == 6
+}
+
+test "fills nothing for a boat that leaves too soon" {
+  made = plant_with([:empty, :empty, :empty], [(2, 30), (20, 10)])
+  house = run(made, plain)
+  expect refills(house) == [0] and house.sales.map(sale => sale.short) == [30, 0]
+}
+
+test "leaves solid blocks in the brine until they'd last in the store" {
+  made = plant_with([:solid], [(40, 10)])
+  house = run(made, plain)
+  expect house.jobs.map(job => job.span.end) == [28 * 60] and house.blocks_short() == 0
+}
+
+test "fills a second frame late, when the first one's leftovers will have melted" {
+  var made = plant_with([:water, :empty], [(15, 2), (20, 2)])
+  made.store.keeps_hours = 2
+  expect run(made, Tactics { ..plain, slack_percent: 30 }).blocks_short() == 0
+
+  // Filled at once, the second frame makes the first miss its boat.
+  hasty = run(made, plain)
+  expect refills(hasty) == [0] and hasty.sales.map(sale => sale.short) == [2, 0]
+}
+
+test "harvests ahead of a power cut that lasts past the departure" {
+  var made = plant_with([:solid], [(20, 10)])
+  made.power_cuts = [Span { start: 10 * 60, end: 21 * 60 }]
+  expect run(made, plain).blocks_short() == 0
+}
+
+test "each harvest order picks its own frame" {
+  (order, first) =
+    each((HarvestOrder.rotation, 0), (:next_boat, 1), (:biggest_first, 2), (:best_fit, 3))
+  var made = plant_with([:solid, :solid, :solid, :solid], [(1, 5), (2, 4)])
+  made.orders[0].can = 1
+  made.frames[1].can = 1
+  made.frames[2].cans = 20
+  made.frames[3].cans = 4
+  expect run(made, Tactics { ..plain, order }).jobs[0].frame == first
+}
+
+test "a pause keeps warm cans out until the next boat's ice is harvested" {
+  made = plant_with([:ice_mm(55), :empty, :empty, :empty], [(5, 10), (40, 30)])
+  expect run(made, plain).blocks_short() == 10
+
+  paused = run(made, Tactics { ..plain, pauses: [Pause { order: 0, from: 0 }] })
+  expect paused.blocks_short() == 0 and refills(paused)[0] == paused.jobs[0].span.end
+}
