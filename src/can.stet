@@ -22,7 +22,9 @@ pub fn is_solid(heat: Joules) -> Bool { heat <= 0.0 }
 
 fn metres(millimetres: Int) -> F64 { F64(millimetres) * 0.001 }
 
-pub fn Can.kg(self) -> F64 { F64(@width_mm * @length_mm * @depth_mm) * 0.000_001 }
+pub fn Can.milligrams(self) -> Int { @width_mm * @length_mm * @depth_mm }
+
+pub fn Can.kg(self) -> F64 { F64(@milligrams()) * 0.000_001 }
 
 // The shells from opposite walls meet when they're this thick.
 fn Can.solid_shell_m(self) -> F64 { metres(min(@width_mm, @length_mm)) / 2.0 }

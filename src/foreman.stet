@@ -43,7 +43,7 @@ type Foreman {
   last_moved: List<Minute>,
 }
 
-fn Foreman.new(plant: Plant, tactics: Tactics) -> Foreman {
+fn Foreman.new(plant: Plant, take tactics: Tactics) -> Foreman {
   house = House(plant)
   coldest_c = min(plant.tank.setpoint_c, plant.tank.start_c)
   wall = plant.tank.stirred_w_per_m2_c
@@ -162,18 +162,21 @@ fn Foreman.longest_unmoved(self) -> FrameId? {
 }
 
 fn Foreman.next_frame(self) -> FrameId? {
-  frames = @house.plant.frames
+  plant = @house.plant
   match @tactics.order {
-    :next_boat => @first_waiting((id, need) => (need.departs, -frames[id].cans))
+    :next_boat => @first_waiting((id, need) => (need.departs, -plant.frame_milligrams(id)))
     :rotation => @first_waiting((id, _) => (@last_moved[id], 0))
-    :biggest_first => @first_waiting((id, need) => (-frames[id].cans, need.departs))
-    :best_fit => @first_waiting((id, need) => ((frames[id].cans - need.blocks).abs(), need.departs))
+    :biggest_first => @first_waiting((id, need) => (-plant.frame_milligrams(id), need.departs))
+    :best_fit =>
+      @first_waiting((id, need) => ((plant.frames[id].cans - need.blocks).abs(), need.departs))
     :keep_full => @longest_unmoved()
   }
 }
 
 // Returns the house as it stands when the last boat has left.
 pub fn run(plant: Plant, tactics: Tactics) -> House {
+  from plant
+
   var foreman = Foreman(plant, tactics)
   while foreman.house.now < plant.end() {
     if foreman.next_frame() is some(frame) {

@@ -157,3 +157,7 @@ pub fn House.finish(edit self) {
 }
 
 pub fn House.blocks_short(self) -> Int { @sales.sum(sale => sale.short) }
+
+pub fn House.kg_short(self) -> F64 {
+  @sales.sum(sale => F64(sale.short) * @plant.cans[sale.can].kg())
+}

@@ -76,3 +76,7 @@ pub fn Plant.end(self) -> Minute { @orders.last()?.departs else @start }
 pub fn Plant.has_power(self, during: Span) -> Bool {
   not @power_cuts.any(cut => cut.overlaps(during))
 }
+
+pub fn Plant.frame_milligrams(self, frame: FrameId) -> Int {
+  @cans[@frames[frame].can].milligrams() * @frames[frame].cans
+}

@@ -1,0 +1,111 @@
+// Searches for the best timing under each harvest order, and ranks the results.
+import parallel
+import ./foreman { HarvestOrder, Pause, Tactics }
+import ./house { House }
+import ./plant { Plant }
+
+// How much each harvest order's search may simulate, in minutes of one frame. A longer plan gets
+// fewer trials, and the same input always gets the same plan.
+const default_effort = 50_000_000
+
+pub data Plan { order: HarvestOrder, house: House }
+
+// Rounded, so that the order in which floats are added can't break a tie.
+fn grams_short(house: House) -> F64 { (house.kg_short() * 1000.0).round() }
+
+// Lower is better: the weight of ice that boats go without, then electricity, then hoist work.
+fn cost(house: House) -> (F64, F64, Int) {
+  tenths_of_kwh = (house.tank.kwh() * 10.0).round()
+  (grams_short(house), tenths_of_kwh, house.jobs.size)
+}
+
+type Goal = least_shortfall | least_cost
+
+fn Goal.prefers(self, candidate: House, best: House) -> Bool {
+  match self {
+    :least_shortfall => grams_short(candidate) < grams_short(best)
+    :least_cost => cost(candidate) < cost(best)
+  }
+}
+
+// Changes one thing at a time, and keeps each change that brings it nearer its goal.
+type Search {
+  plant: read Plant,
+  tactics: Tactics,
+  best: House,
+  trials_left: Int,
+  goal: Goal = :least_shortfall,
+}
+
+fn Search.new(plant: Plant, order: HarvestOrder, effort: Int) -> Search {
+  tactics = Tactics { order, max_freezing: plant.frames.size }
+  trial_size = (plant.end() - plant.start + 1) * (plant.frames.size + 1)
+  Search { plant, tactics, best: foreman.run(plant, tactics), trials_left: effort / trial_size }
+}
+
+fn Search.try_tactics(edit self, take tactics: Tactics) {
+  if @trials_left == 0 or tactics == @tactics { return }
+  @trials_left -= 1
+  house = foreman.run(@plant, tactics)
+  if @goal.prefers(house, @best) {
+    @best = house
+    @tactics = tactics
+  }
+}
+
+fn Search.tune_timing(edit self) {
+  for lead_percent in [100, 75, 50, 25, 10] { @try_tactics(Tactics { ..@tactics, lead_percent }) }
+  for allowance_percent in [100, 115, 130, 160, 200] {
+    @try_tactics(Tactics { ..@tactics, allowance_percent })
+  }
+
+  frames = @plant.frames.size
+  for idle in 0..frames by frames / 10 + 1 {
+    @try_tactics(Tactics { ..@tactics, max_freezing: frames - idle })
+  }
+
+  @try_tactics(Tactics { ..@tactics, slack_percent: none })
+  for slack_percent in [200, 100, 60, 30] { @try_tactics(Tactics { ..@tactics, slack_percent }) }
+}
+
+// Tries keeping warm cans out of the brine before each boat that's short.
+fn Search.add_pauses(edit self) {
+  for id, order in @plant.orders {
+    for hours in [3, 6, 12, 24] {
+      if @best.sales[id].short == 0 { break }
+      var tactics = @tactics
+      tactics.pauses.push(Pause { order: id, from: order.departs - hours * 60 })
+      @try_tactics(tactics)
+    }
+  }
+}
+
+fn Search.tune(edit self, goal: Goal) {
+  @goal = goal
+  while goal == :least_cost or @best.blocks_short() > 0 {
+    before = cost(@best)
+    @tune_timing()
+    @add_pauses()
+    if cost(@best) == before { return }
+  }
+}
+
+fn best_plan(plant: Plant, order: HarvestOrder, effort: Int) -> Plan {
+  var search = Search(plant, order, effort)
+
+  // This one is the yardstick, which shows what happens with no planning.
+  if order == :keep_full { return Plan { order, house: search.best } }
+
+  // Shortfall is settled first, or the search could save electricity by giving up on a boat that a
+  // later change would have served.
+  search.tune(:least_shortfall)
+  search.tune(:least_cost)
+  Plan { order, house: search.best }
+}
+
+// Returns a plan for each harvest order, best first.
+pub fn compare(plant: Plant, effort: Int = default_effort) -> List<Plan> {
+  var plans = parallel.map(HarvestOrder.all, order => best_plan(plant, order, effort))
+  plans.sort_by(plan => cost(plan.house))
+  plans
+}

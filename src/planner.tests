@@ -1,0 +1,35 @@
+import ./samples { plant_with }
+
+test "holds back refills that would make the next boat short" {
+  made = plant_with([:ice_mm(55), :empty, :empty, :empty], [(5, 10), (40, 30)])
+  plans = compare(made)
+  expect plans.map(plan => plan.house.blocks_short()) == [0, 0, 0, 0, 10]
+  expect plans[4].order == :keep_full
+}
+
+test "with a small compressor, freezes one frame solid and not three halfway" {
+  made = plant_with([:empty, :empty, :empty], [(15, 30)])
+  expect compare(made).map(plan => plan.house.blocks_short()) == [20, 20, 20, 20, 30]
+}
+
+test "harvests late enough for one frame to serve two boats" {
+  made = plant_with([:solid], [(6, 5), (13, 5)])
+  best = compare(made)[0].house
+  expect best.blocks_short() == 0 and best.jobs.size == 1
+}
+
+test "when the hoist has time for one frame, it goes to the most ice by weight" {
+  var made = plant_with([:solid, :solid], [(1, 20), (1, 10)])
+  made.hoist.harvest_minutes = 60
+  made.frames[0].can = 1
+  made.frames[0].cans = 20
+  made.orders[0].can = 1
+  expect compare(made)[0].house.sales.map(sale => sale.short) == [20, 0]
+}
+
+test "plans with no frames, or no orders" {
+  no_frames = plant_with([], [(5, 3)])
+  expect compare(no_frames).all(plan => plan.house.blocks_short() == 3)
+  no_orders = plant_with([:solid, :empty])
+  expect compare(no_orders).all(plan => cost(plan.house) == (0.0, 0.0, 0))
+}
