@@ -39,7 +39,7 @@ type Foreman {
   tactics: Tactics,
   house: House,
   ideal_minutes: List<Int>,  // For each size of can, how long it takes to freeze at best.
-  solid_from: List<Minute>,  // For each frame in the brine, the soonest that it could be solid.
+  solid_from: List<Minute>,  // For each frame, the soonest that it could be solid.
   last_moved: List<Minute>,
 }
 
@@ -155,7 +155,7 @@ fn Foreman.first_waiting(self, rank: fn(FrameId, Need) -> (Int, Int)) -> FrameId
 fn Foreman.longest_unmoved(self) -> FrameId? {
   var movable = List<FrameId>()
   for id in 0..@last_moved.size {
-    if @house.can_harvest(id) or @house.can_refill(id) { movable.push(id) }
+    if @house.can_move(id) { movable.push(id) }
   }
 
   movable.min_by(id => @last_moved[id])
@@ -173,6 +173,12 @@ fn Foreman.next_frame(self) -> FrameId? {
   }
 }
 
+fn Foreman.move(edit self, frame: FrameId) {
+  @house.move(frame)
+  @last_moved[frame] = @house.now
+  @solid_from[frame] = @house.now + @ideal_minutes[@house.plant.frames[frame].can]
+}
+
 // Returns the house as it stands when the last boat has left.
 pub fn run(plant: Plant, tactics: Tactics) -> House {
   from plant
@@ -188,15 +194,4 @@ pub fn run(plant: Plant, tactics: Tactics) -> House {
 
   foreman.house.finish()
   foreman.house
-}
-
-fn Foreman.move(edit self, frame: FrameId) {
-  if @house.tank.is_empty(frame) {
-    @house.refill(frame)
-    @solid_from[frame] = @house.now + @ideal_minutes[@house.plant.frames[frame].can]
-  } else {
-    @house.harvest(frame)
-  }
-
-  @last_moved[frame] = @house.now
 }

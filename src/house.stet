@@ -125,6 +125,8 @@ pub fn House.can_refill(self, frame: FrameId) -> Bool {
   @tank.is_empty(frame) and @can_hoist(@plant.hoist.refill_minutes)
 }
 
+pub fn House.can_move(self, frame: FrameId) -> Bool { @can_harvest(frame) or @can_refill(frame) }
+
 // The frame leaves the brine as the job begins, and its blocks reach the store as the job ends.
 pub fn House.harvest(edit self, frame: FrameId) {
   require @can_harvest(frame)
@@ -147,6 +149,11 @@ pub fn House.refill(edit self, frame: FrameId) {
   @wait_until(span.end)
   @tank.lower_filled(frame)
   @jobs.push(Job { frame, task: :refill, span, brine_c })
+}
+
+// Does whichever job the frame is ready for.
+pub fn House.move(edit self, frame: FrameId) {
+  if @tank.is_empty(frame) { @refill(frame) } else { @harvest(frame) }
 }
 
 // Sees the remaining boats off, and closes the books.

@@ -1,12 +1,17 @@
 // Searches for the best timing under each harvest order, and ranks the results.
 import parallel
+import random
 import ./foreman { HarvestOrder, Pause, Tactics }
 import ./house { House }
 import ./plant { Plant }
+import ./timetable { Timetable }
 
-// How much each harvest order's search may simulate, in minutes of one frame. A longer plan gets
+// How much each stage of a search may simulate, in minutes of one frame. A longer plan gets
 // fewer trials, and the same input always gets the same plan.
 const default_effort = 50_000_000
+
+// A short plan gains little from more random changes than this.
+const max_repairs = 2000
 
 pub data Plan { order: HarvestOrder, house: House }
 
@@ -37,10 +42,9 @@ type Search {
   goal: Goal = :least_shortfall,
 }
 
-fn Search.new(plant: Plant, order: HarvestOrder, effort: Int) -> Search {
+fn Search.new(plant: Plant, order: HarvestOrder, trials: Int) -> Search {
   tactics = Tactics { order, max_freezing: plant.frames.size }
-  trial_size = (plant.end() - plant.start + 1) * (plant.frames.size + 1)
-  Search { plant, tactics, best: foreman.run(plant, tactics), trials_left: effort / trial_size }
+  Search { plant, tactics, best: foreman.run(plant, tactics), trials_left: trials }
 }
 
 fn Search.try_tactics(edit self, take tactics: Tactics) {
@@ -90,8 +94,38 @@ fn Search.tune(edit self, goal: Goal) {
   }
 }
 
-fn best_plan(plant: Plant, order: HarvestOrder, effort: Int) -> Plan {
-  var search = Search(plant, order, effort)
+// Tactics apply to the whole plan, so they miss what only one boat needs. This changes single jobs
+// at random, and goes on from any change that does no harm, since it often takes several to help.
+fn repair(plant: Plant, take best: House, trials: Int) -> House {
+  var rng = random.new(1), current = best
+  for _ in 0..min(trials, max_repairs) {
+    if best.blocks_short() == 0 { break }
+    var timetable = Timetable(current)
+    timetable.change_at_random(current, edit rng)
+    candidate = timetable.run(plant)
+    if grams_short(candidate) > grams_short(best) { continue }
+    if grams_short(candidate) < grams_short(best) { best = candidate }
+    current = candidate
+  }
+
+  best
+}
+
+// Leaves out the jobs that the plan is better without, such as a refill whose ice is never sold.
+fn trim(plant: Plant, take best: House, trials: Int) -> House {
+  for job in reverse max(best.jobs.size - trials, 0)..best.jobs.size {
+    if job >= best.jobs.size { continue }
+    var timetable = Timetable(best)
+    timetable.drop_cycle(job)
+    candidate = timetable.run(plant)
+    if cost(candidate) < cost(best) { best = candidate }
+  }
+
+  best
+}
+
+fn best_plan(plant: Plant, order: HarvestOrder, trials: Int) -> Plan {
+  var search = Search(plant, order, trials)
 
   // This one is the yardstick, which shows what happens with no planning.
   if order == :keep_full { return Plan { order, house: search.best } }
@@ -100,12 +134,13 @@ fn best_plan(plant: Plant, order: HarvestOrder, effort: Int) -> Plan {
   // later change would have served.
   search.tune(:least_shortfall)
   search.tune(:least_cost)
-  Plan { order, house: search.best }
+  Plan { order, house: trim(plant, repair(plant, search.best, trials), trials) }
 }
 
 // Returns a plan for each harvest order, best first.
 pub fn compare(plant: Plant, effort: Int = default_effort) -> List<Plan> {
-  var plans = parallel.map(HarvestOrder.all, order => best_plan(plant, order, effort))
+  trials = effort / ((plant.end() - plant.start + 1) * (plant.frames.size + 1))
+  var plans = parallel.map(HarvestOrder.all, order => best_plan(plant, order, trials))
   plans.sort_by(plan => cost(plan.house))
   plans
 }

@@ -33,3 +33,17 @@ test "plans with no frames, or no orders" {
   no_orders = plant_with([:solid, :empty])
   expect compare(no_orders).all(plan => cost(plan.house) == (0.0, 0.0, 0))
 }
+
+test "repair delays the one refill that makes a boat short" {
+  var made = plant_with([:water, :empty], [(15, 2), (20, 2)])
+  made.store.keeps_hours = 2
+  hasty = foreman.run(made, Tactics { order: :next_boat, max_freezing: 2 })
+  expect hasty.blocks_short() == 2 and repair(made, hasty, max_repairs).blocks_short() == 0
+}
+
+test "trimming leaves only the jobs that the orders need" {
+  made = plant_with([:empty, :empty, :empty], [(30, 15)])
+  full = foreman.run(made, Tactics { order: :keep_full, max_freezing: 3 })
+  trimmed = trim(made, full, 100)
+  expect (full.jobs.size, trimmed.jobs.size, trimmed.blocks_short()) == (9, 4, 0)
+}

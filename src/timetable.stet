@@ -1,0 +1,76 @@
+// A schedule that can be changed one job at a time, and run again.
+import random { Rng }
+import ./clock { Minute }
+import ./house { House }
+import ./plant { CanId, FrameId, Plant }
+
+// A frame is moved as soon as it can be, but not before `from`. A frame that isn't solid yet holds
+// up only its own turns, so every timetable can be run.
+data Turn { frame: FrameId, from: Minute }
+
+pub type Timetable { turns: List<Turn> }
+
+pub fn Timetable.new(house: House) -> Timetable {
+  Timetable { turns: house.jobs.map(job => Turn { frame: job.frame, from: job.span.start }) }
+}
+
+pub fn Timetable.run(self, plant: Plant) -> House {
+  from plant
+
+  var house = House(plant), pending = @turns.sorted_by(turn => turn.from)
+  while not pending.is_empty() and house.now < plant.end() {
+    due = pending.partition_point(turn => turn.from <= house.now)
+    if pending[..due].find_where(turn => house.can_move(turn.frame)) is some(next) {
+      house.move(pending.remove(next).frame)
+    } else {
+      house.pass_minute()
+    }
+  }
+
+  house.finish()
+  house
+}
+
+// Removes a turn and the same frame's next one, so that its later harvests stay harvests.
+pub fn Timetable.drop_cycle(edit self, at: Size) {
+  frame = @turns.remove(at).frame
+  if @turns[at..].find_where(turn => turn.frame == frame) is some(offset) {
+    _ = @turns.remove(at + offset)
+  }
+}
+
+fn random_frame(plant: Plant, can: CanId, edit rng: Rng) -> FrameId? {
+  var matching = List<FrameId>()
+  for id, frame in plant.frames {
+    if frame.can == can { matching.push(id) }
+  }
+
+  rng.choice(matching)
+}
+
+// Gives a frame two more turns, before the departure of a boat that's short in `house`.
+fn Timetable.add_cycle(edit self, house: House, edit rng: Rng) {
+  plant = house.plant
+  short = rng.weighted(house.sales.map(sale => F64(sale.short))) else return
+  order = plant.orders[short]
+  frame = random_frame(plant, order.can, edit rng) else return
+  second = order.departs - plant.hoist.harvest_minutes - rng.below(plant.store.keeps_minutes())
+  @turns.push(Turn { frame, from: second - rng.below(48 * 60) })
+  @turns.push(Turn { frame, from: second })
+}
+
+// Drops, adds or moves some work. `house` shows how the timetable turned out before the change.
+pub fn Timetable.change_at_random(edit self, house: House, edit rng: Rng) {
+  if @turns.is_empty() { return @add_cycle(house, edit rng) }
+  at = rng.below(@turns.size)
+  match rng.below(6) {
+    0 => @drop_cycle(at)
+    1 => @add_cycle(house, edit rng)
+    2 => {
+      @drop_cycle(at)
+      @add_cycle(house, edit rng)
+    }
+    3 => @turns[at].from += rng.between(-30, 30)
+    else => @turns[at].from += rng.between(-6 * 60, 4 * 60)
+  }
+}
