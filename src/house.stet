@@ -100,6 +100,7 @@ fn House.load_departing_boats(edit self) {
 // Boats load as their minute passes, so a harvest that ends just as one departs is in time for it.
 pub fn House.pass_minute(edit self) {
   claim @now == old @now + 1
+  claim @tank.has_same_frames_as(old @tank)
 
   @load_departing_boats()
   @tank.run_minute(@plant.has_power(Span { start: @now, end: @now + 1 }))
@@ -108,6 +109,7 @@ pub fn House.pass_minute(edit self) {
 
 pub fn House.wait_until(edit self, time: Minute) {
   claim @now >= time
+  claim @tank.has_same_frames_as(old @tank)
 
   while @now < time { @pass_minute() }
 }
@@ -118,6 +120,8 @@ fn House.can_hoist(self, minutes: Int) -> Bool {
 }
 
 pub fn House.can_harvest(self, frame: FrameId) -> Bool {
+  claim if result { @tank.heats[frame] is some(heat) and heat <= 0.0 }
+
   @tank.is_solid(frame) and @can_hoist(@plant.hoist.harvest_minutes)
 }
 
@@ -130,6 +134,9 @@ pub fn House.can_move(self, frame: FrameId) -> Bool { @can_harvest(frame) or @ca
 // The frame leaves the brine as the job begins, and its blocks reach the store as the job ends.
 pub fn House.harvest(edit self, frame: FrameId) {
   require @can_harvest(frame)
+
+  // No ice stays behind to be harvested twice.
+  claim @tank.heats[frame] is none
 
   span = Span { start: @now, end: @now + @plant.hoist.harvest_minutes }
   brine_c = @tank.brine_c

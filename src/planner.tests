@@ -1,4 +1,11 @@
-import ./samples { plant_with }
+import ./audit
+import ./input
+import ./samples { Sketch, plant_with }
+
+const harbor: [u8] = embed "../examples/harbor.json"
+
+// Enough for a generated plant to go through every stage of the search.
+const small_effort = 100_000
 
 test "holds back refills that would make the next boat short" {
   made = plant_with([:ice_mm(55), :empty, :empty, :empty], [(5, 10), (40, 30)])
@@ -46,4 +53,33 @@ test "trimming leaves only the jobs that the orders need" {
   full = foreman.run(made, Tactics { order: :keep_full, max_freezing: 3 })
   trimmed = trim(made, full, 100)
   expect (full.jobs.size, trimmed.jobs.size, trimmed.blocks_short()) == (9, 4, 0)
+}
+
+test "every plan for the harbor example passes the audit" {
+  made = input.parse(harbor)
+  plans = compare(made)
+  expect plans[0].house.blocks_short() == 0
+  for plan in plans {
+    audit.check_hoist(plan.house)
+    audit.check_books(plan.house)
+    audit.check_freezing(plan.house)
+  }
+}
+
+test "every plan's hoist work and books pass the audit, and the best is first" (sketch: Sketch) {
+  set_time_limit(120s)
+  made = sketch.to_plant()
+  plans = compare(made, small_effort)
+  for plan in plans {
+    audit.check_hoist(plan.house)
+    audit.check_books(plan.house)
+    expect plans[0].house.kg_short() < plan.house.kg_short() + 0.001
+  }
+}
+
+test "a second model agrees that each harvest is solid, and on the electricity" (sketch: Sketch) {
+  set_time_limit(120s)
+  var made = sketch.to_plant()
+  made.tank.brine_litres += 500.0  // The audit's simple steps oscillate in a tiny tank.
+  for plan in compare(made, small_effort) { audit.check_freezing(plan.house) }
 }

@@ -60,10 +60,17 @@ pub fn Tank.lower_filled(edit self, frame: FrameId) {
   @heats[frame] = @plant.cans[@plant.frames[frame].can].heat_when_filled(@plant.tank.water_c)
 }
 
+pub spec fn Tank.has_same_frames_as(self, other: Tank) -> Bool {
+  @heats.size == other.heats.size
+    and every id in 0..@heats.size { (@heats[id] is none) == (other.heats[id] is none) }
+}
+
 // Moves a minute's heat between the cans, the air, the brine and the compressor. Each flow uses the
 // brine's temperature at the end of the minute, which keeps even a very small tank from
 // oscillating.
 pub fn Tank.run_minute(edit self, has_power: Bool) {
+  claim @has_same_frames_as(old self)
+
   tank = @plant.tank
   wall = if has_power { tank.stirred_w_per_m2_c } else { tank.still_w_per_m2_c }
 
