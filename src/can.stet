@@ -79,12 +79,19 @@ pub fn Can.conductance(self, heat: Joules, wall_w_per_m2_c: F64) -> F64 {
   min(per_minute, @kg() * ice_j_per_kg_c)
 }
 
-// How long a can takes to freeze solid in brine that stays at one temperature.
-pub fn Can.minutes_to_freeze(self, from_heat: Joules, brine_c: F64, wall_w_per_m2_c: F64) -> Int {
+// How long a can takes to freeze solid in brine that stays at one temperature, or `limit` if it
+// takes longer than that.
+pub fn Can.minutes_to_freeze(
+  self,
+  from_heat: Joules,
+  brine_c: F64,
+  wall_w_per_m2_c: F64,
+  limit: Int = Int.max_value(),
+) -> Int {
   require brine_c < 0.0
 
   var heat = from_heat, minutes = 0
-  while not is_solid(heat) {
+  while not is_solid(heat) and minutes < limit {
     heat -= @conductance(heat, wall_w_per_m2_c) * (@temperature(heat) - brine_c)
     minutes += 1
   }

@@ -47,13 +47,19 @@ fn Foreman.new(plant: Plant, take tactics: Tactics) -> Foreman {
   house = House(plant)
   coldest_c = min(plant.tank.setpoint_c, plant.tank.start_c)
   wall = plant.tank.stirred_w_per_m2_c
+  too_long = plant.end() - plant.start + 1
   ideal_minutes = plant.cans.map(
-    size => size.minutes_to_freeze(size.heat_when_filled(plant.tank.water_c), coldest_c, wall)
+    size => size.minutes_to_freeze(
+      size.heat_when_filled(plant.tank.water_c),
+      coldest_c,
+      wall,
+      too_long,
+    )
   )
   var solid_from = List.filled(plant.frames.size, plant.start)
   for id, frame in plant.frames {
     heat = house.tank.heats[id] else continue
-    solid_from[id] += plant.cans[frame.can].minutes_to_freeze(heat, coldest_c, wall)
+    solid_from[id] += plant.cans[frame.can].minutes_to_freeze(heat, coldest_c, wall, too_long)
   }
 
   Foreman {
