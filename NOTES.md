@@ -16,3 +16,18 @@
    doesn't get is shown as a shortfall.
 6. Cold is never free: the heat of every refill goes into the brine, and the compressor takes out no
    more than its capacity, and nothing in a power cut.
+
+## Other rules
+- Boats that leave in the same minute load in the order that the file lists them, oldest blocks first.
+- One size of block never stands in for another.
+- A harvest that ends in a boat's minute of departure is in time, and a block still sells in the last
+  minute of its life in the store.
+- The store has room for any number of blocks. Opening stock counts as harvested in the books, and
+  ice that's still in the tank isn't in them.
+- A harvested frame waits empty, out of the brine, until its refill.
+- No job starts that a power cut would interrupt, or that would end after the last boat leaves.
+- Power cuts may overlap. A cut also stops the agitator, which otherwise always runs.
+- If the brine rises above 0 °C, ice in the cans thaws, and has to freeze again before it's harvested.
+- The input is refused if it has an unknown field, a number far outside any real plant's range, two
+  cans or frames of one name, a boat that leaves before the start, or stock harvested after it.
+- The same input always gives the same plan. A longer or larger plan is searched less thoroughly.

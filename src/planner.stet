@@ -114,7 +114,7 @@ fn repair(plant: Plant, take best: House, trials: Int) -> House {
 // Leaves out the jobs that the plan is better without, such as a refill whose ice is never sold.
 fn trim(plant: Plant, take best: House, trials: Int) -> House {
   for job in reverse max(best.jobs.size - trials, 0)..best.jobs.size {
-    if job >= best.jobs.size { continue }
+    if job >= best.jobs.size { continue }  // An earlier drop may have taken others with it.
     var timetable = Timetable(best)
     timetable.drop_cycle(job)
     candidate = timetable.run(plant)
