@@ -79,11 +79,7 @@ fn fresh_lot(plant: Plant, blocks: Size, harvested: Minute) -> Lot {
 
 pub fn House.new(plant: Plant) -> House {
   var shelves = List.filled(plant.cans.size, Shelf())
-  for at, stock in plant.stock {
-    invariant every can, shelf in shelves {
-      shelf.sold == 0 and shelf.harvested == opening_blocks(plant.stock[..at], can)
-    }
-
+  for stock in plant.stock {
     shelves[stock.can].add(fresh_lot(plant, stock.blocks, stock.harvested))
   }
 

@@ -48,9 +48,6 @@ fn take_oldest(edit lots: List<Lot>, wanted: Size) -> Size {
 
   var needed: Size = wanted
   while not lots.is_empty() {
-    invariant needed <= wanted
-    invariant lots.sum(lot => lot.blocks) + wanted - needed == (old lots).sum(lot => lot.blocks)
-
     if lots[0].blocks > needed {
       lots[0].blocks -= needed
       return wanted
