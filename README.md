@@ -96,12 +96,12 @@ been compared with a real plant, and a plan has no spare time built in.** Time o
 - A harvest takes every can on its frame, and leaves the frame empty.
 - Hoist jobs never overlap, and an electric hoist's jobs never overlap a power cut.
 - For each size, blocks harvested equal blocks sold, stored and melted.
-- A sale gives what was ordered or all the unmelted blocks of that size, whichever is less, and the
-  rest of the order is counted as short.
+- The store gives what it's asked for or all its unmelted blocks of that size, whichever is less.
+- For each boat that has left, blocks loaded and blocks short add up to its order.
 
 The proofs about liquid cores and power cuts rest on a check that runs before every hoist job. It
 would stop the program if the planner ever asked for a job that breaks them.
 
 **Only tested:** the freezing times (against Plank's equation and a second simulation), the balance of
-heat, the compressor's limit, electricity, the minute at which boats load and blocks melt, the search
-and its ranking, reading the file, and printing the plan.
+heat, the compressor's limit, electricity, that each boat asks for its whole order as it leaves, the
+minute at which blocks melt, the search and its ranking, reading the file, and printing the plan.
