@@ -1,5 +1,8 @@
 const sample_bytes: [u8] = embed "../examples/small.json"
 
+// No field here has its default value, and no list is in order of time.
+const every_field: [u8] = embed "../test/every_field.json"
+
 fn sample_with(from: Str, to: Str) -> Text { sample_bytes.utf8_lossy().replace(from, to) }
 
 fn refusal(from: Str, to: Str) -> Text {
@@ -18,6 +21,65 @@ test "reads every part, and sorts the orders by departure" {
   expect parsed.hoist == HoistSpec { harvest_minutes: 10, refill_minutes: 10, needs_power: true }
 }
 
+test "every field of the file reaches the plant" {
+  parsed = parse(every_field)
+  start = parsed.start
+  expect clock.date_and_time(start) == "2027-01-08 06:00"
+  expect parsed.tank == TankSpec {
+    brine_litres: 3000.0,
+    start_c: -10.0,
+    setpoint_c: -12.0,
+    water_c: 24.0,
+    air_c: 33.0,
+    leak_w_per_c: 41.0,
+    agitator_kw: 1.5,
+    stirred_w_per_m2_c: 130.0,
+    still_w_per_m2_c: 55.0,
+  }
+
+  expect parsed.compressor == CompressorSpec { cooling_kw: 4.0, electric_kw: 2.5 }
+  expect parsed.hoist == HoistSpec { harvest_minutes: 15, refill_minutes: 7, needs_power: false }
+  expect parsed.store == StoreSpec { keeps_hours: 5 }
+  expect parsed.cans == [
+    Can { name: "25kg", width_mm: 100, length_mm: 250, depth_mm: 1000 },
+    Can { name: "48kg", width_mm: 200, length_mm: 300, depth_mm: 800 },
+  ]
+  expect parsed.frames == [
+    Frame { name: "A", can: 0, cans: 3, holds: :water },
+    Frame { name: "B", can: 1, cans: 9, holds: :solid },
+    Frame { name: "C", can: 1, cans: 2, holds: :ice_mm(20) },
+    Frame { name: "D", can: 0, cans: 4, holds: :empty },
+  ]
+  expect parsed.power_cuts.map(cut => (cut.start - start, cut.end - start))
+    == [(60, 180), (-60, 120)]
+}
+
+test "opening stock is sorted oldest first" {
+  parsed = parse(every_field)
+  expect parsed.stock.map(lot => (lot.harvested - parsed.start, lot.can, lot.blocks))
+    == [(-270, 1, 2), (-240, 0, 4), (0, 0, 5)]
+}
+
+test "boats that leave in the same minute stay in the file's order" {
+  parsed = parse(every_field)
+  start = parsed.start
+  expect parsed.orders == [
+    Order { boat: "Adom Wo Wim", departs: start, can: 0, blocks: 3 },
+    Order { boat: "Onyame Ye", departs: start + 120, can: 1, blocks: 6 },
+    Order { boat: "Psalm 23", departs: start + 240, can: 0, blocks: 4 },
+    Order { boat: "Abotare", departs: start + 240, can: 0, blocks: 7 },
+    Order { boat: "Still Ekow", departs: start + 240, can: 0, blocks: 2 },
+  ]
+}
+
+test "a field that's left out has the value that README.md gives" {
+  parsed = parse(sample_bytes)
+  tank = parsed.tank
+  expect (tank.water_c, tank.air_c, tank.leak_w_per_c, tank.agitator_kw) == (28.0, 30.0, 30.0, 0.75)
+  expect (tank.stirred_w_per_m2_c, tank.still_w_per_m2_c) == (120.0, 60.0)
+  expect parsed.store.keeps_hours == 12
+}
+
 test "refuses values that no plant could have" {
   expect refusal(`"setpoint_c": -12`, `"setpoint_c": 12`)
     == `line 3: "tank.setpoint_c": must be -50 to -1`
@@ -33,6 +95,10 @@ test "refuses a misspelled field in place of using its default" {
 
 test "refuses parts that disagree" {
   expect refusal(`"name": "B"`, `"name": "A"`) == `two frames are named "A"`
+  expect parse(every_field.replace("48kg", "25kg")) fails Invalid {
+    message: `two cans are named "25kg"`,
+  }
+
   expect refusal(`"name": "25kg"`, `"name": "small"`) == `no can is named "25kg"`
   expect refusal("08 22:00", "08 18:00") == `line 12: "power_cuts[0]": must end after it begins`
   expect refusal("08 09:00", "08 05:59")

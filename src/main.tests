@@ -3,6 +3,8 @@ import server/scenarios { CommandResult, run_command }
 
 const small: [u8] = embed "../examples/small.json"
 const small_plan: [u8] = embed "../test/small.out"
+const every_field: [u8] = embed "../test/every_field.json"
+const every_field_plan: [u8] = embed "../test/every_field.out"
 
 fn with_tool(scene: fn()) {
   scenarios.run(main, autostart: false, files: [("small.json", small.utf8_lossy())], scene)
@@ -14,6 +16,26 @@ test "prints the plan for a file or standard input, and exits with 1 for a short
   with_tool(() => {
     expect run_command("small.json") == expected
     expect run_command("", input: small) == expected
+  })
+}
+
+// The hand-worked hoist harvests B in the power cut, and three of its blocks are left in the store.
+// The first boat takes three of the four old blocks, which leaves all five new ones for 10:00. The
+// power is on for only the last hour, and the compressor runs for all of it.
+test "prints a plan with two sizes, a hand-worked hoist, tied boats and ice left over"
+    with scenarios {
+  with_tool(() => {
+    expect run_command("", input: every_field)
+      == CommandResult { exit_code: 1, stdout: every_field_plan.utf8_lossy() }
+  })
+}
+
+test "an electric hoist harvests nothing for a boat that leaves in a long power cut"
+    with scenarios {
+  with_tool(() => {
+    shown = run_command("", input: every_field.replace("false", "true")).stdout
+    expect shown.lines()[1] == "SHORT by 14 blocks (488 kg)."
+    expect shown.contains("HOIST SCHEDULE\nNone.\n")
   })
 }
 
