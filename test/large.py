@@ -1,47 +1,8 @@
 #!/usr/bin/env python3
 """Plans a large plant and some extreme ones, and checks the rules against what is printed."""
 import itertools
-import json
-import os
-import re
-import subprocess
-from datetime import datetime, timedelta
 
-
-def at(hours):
-    return (datetime(2027, 1, 8) + timedelta(hours=hours)).strftime("%Y-%m-%d %H:%M")
-
-
-def table(output, title):
-    section = next(part for part in output.split("\n\n") if part.startswith(title))
-    return [re.split(r"  +", line) for line in section.splitlines()[2:]]
-
-
-def plan_and_check(plant):
-    """Returns the number of blocks short."""
-    ran = subprocess.run(
-        [os.environ["PROGRAM"]], input=json.dumps(plant), text=True, capture_output=True
-    )
-    assert ran.stderr == "", ran.stderr
-    assert not re.search(r"\b(nan|inf)", ran.stdout, re.IGNORECASE), ran.stdout
-
-    free_from, hoisted = plant["start"], 0
-    for start, end_time, job, _, cans, _ in table(ran.stdout, "HOIST"):
-        minutes = timedelta(minutes=plant["hoist"][job + "_minutes"])
-        end = (datetime.fromisoformat(start) + minutes).strftime("%Y-%m-%d %H:%M")
-        assert start >= free_from and end.endswith(end_time)
-        assert all(end <= cut["from"] or cut["to"] <= start for cut in plant["power_cuts"])
-        free_from = end
-        if job == "harvest":
-            hoisted += int(cans.split()[0])
-
-    departures = table(ran.stdout, "DEPARTURES")
-    loaded, short = (sum(int(row[column]) for row in departures) for column in (4, 5))
-    harvested, sold, stored, melted = map(int, table(ran.stdout, "BLOCKS")[0][1:])
-    assert hoisted == harvested == sold + stored + melted and sold == loaded
-    assert loaded + short == sum(order["blocks"] for order in plant["orders"])
-    assert ran.returncode == (1 if short else 0)
-    return short
+from printed import at, plan_and_check
 
 
 def plant_of(frames, cans, departures, blocks):

@@ -1,0 +1,124 @@
+"""Runs the built program, and checks the rules with only the input file and what is printed."""
+import json
+import os
+import re
+import subprocess
+from datetime import datetime, timedelta
+
+ORIGIN = datetime(2027, 1, 8)
+
+
+def at(hours=0, minutes=0):
+    return (ORIGIN + timedelta(hours=hours, minutes=minutes)).strftime("%Y-%m-%d %H:%M")
+
+
+def minute(text):
+    return (datetime.fromisoformat(text) - ORIGIN) // timedelta(minutes=1)
+
+
+def table(output, title):
+    section = next(part for part in output.split("\n\n") if part.startswith(title))
+    return [re.split(r"  +", line) for line in section.splitlines()[2:]]
+
+
+def dark_minutes(plant):
+    spans = (range(minute(cut["from"]), minute(cut["to"])) for cut in plant["power_cuts"])
+    return set().union(*spans)
+
+
+def check_hoist(plant, end_of_plan, output):
+    """Returns each harvest's minute, size and number of blocks."""
+    frames = {frame["name"]: frame for frame in plant["frames"]}
+    is_empty = {name: frame["holds"] == "empty" for name, frame in frames.items()}
+    stopped = dark_minutes(plant) if plant["hoist"].get("needs_power", True) else set()
+    free_from, harvests = minute(plant["start"]), []
+    for start, end_time, job, name, cans, _ in table(output, "HOIST"):
+        frame = frames[name]
+        end = minute(start) + plant["hoist"][job + "_minutes"]
+        assert free_from <= minute(start) and end <= end_of_plan
+        assert at(minutes=end).endswith(end_time)
+        assert stopped.isdisjoint(range(minute(start), end))
+        assert cans == f"{frame['cans']} x {frame['can']}"
+        assert job == ("refill" if is_empty[name] else "harvest")
+        free_from, is_empty[name] = end, not is_empty[name]
+        if job == "harvest":
+            harvests.append([end, frame["can"], frame["cans"]])
+    return harvests
+
+
+def check_store(plant, end_of_plan, harvests, output):
+    """Returns the number of blocks short."""
+    life = 60 * plant.get("store", {}).get("keeps_hours", 12)
+    stock = [[minute(lot["harvested"]), lot["can"], lot["blocks"]] for lot in plant.get("stock", [])]
+    lots = sorted(stock + harvests)
+    left = [blocks for _, _, blocks in lots]
+
+    departures, short = [], 0
+    for order in sorted(plant["orders"], key=lambda order: order["departs"]):
+        departs, lacking = minute(order["departs"]), order["blocks"]
+        for index, (made, can, _) in enumerate(lots):
+            if can == order["can"] and made <= departs <= made + life:
+                taken = min(lacking, left[index])
+                left[index] -= taken
+                lacking -= taken
+        counts = [order["blocks"], order["blocks"] - lacking, lacking]
+        departures.append([order["departs"], order["boat"], order["can"], *map(str, counts)])
+        short += lacking
+    assert table(output, "DEPARTURES") == departures
+
+    columns = ["harvested", "sold", "stored", "melted"]
+    books = {can["name"]: dict.fromkeys(columns, 0) for can in plant["cans"]}
+    for (made, can, blocks), unsold in zip(lots, left):
+        books[can]["harvested"] += blocks
+        books[can]["sold"] += blocks - unsold
+        books[can]["melted" if made + life < end_of_plan else "stored"] += unsold
+    assert table(output, "BLOCKS") == [[can, *map(str, row.values())] for can, row in books.items()]
+    return short
+
+
+def check_electricity(plant, end_of_plan, output):
+    """Each figure is printed to a tenth, so it may be off by half of that."""
+    rounding = 0.0501
+    figures = re.findall(r"\d+\.\d", output.split("ELECTRICITY")[1])
+    total, compressor, agitator, hours = map(float, figures[:4])
+    powered_hours = len(set(range(minute(plant["start"]), end_of_plan)) - dark_minutes(plant)) / 60
+    electric_kw = plant["compressor"]["electric_kw"]
+    assert hours <= powered_hours + rounding
+    assert abs(compressor - hours * electric_kw) <= rounding * (1 + electric_kw)
+    assert abs(agitator - powered_hours * plant["tank"].get("agitator_kw", 0.75)) <= rounding
+    assert abs(total - compressor - agitator) <= 3 * rounding
+
+
+def check_summary(plant, short, output):
+    """The first two lines, and the chosen plan's row in the comparison, agree with the details."""
+    heading, verdict = output.splitlines()[:2]
+    rows = {row[0]: row[1:] for row in table(output, "HARVEST ORDERS")}
+    blocks, kg, kwh, jobs, melted = rows[heading.split()[-1]]
+    block_kg = {
+        can["name"]: can["width_mm"] * can["length_mm"] * can["depth_mm"] / 1e6
+        for can in plant["cans"]
+    }
+    kg_short = sum(block_kg[row[2]] * int(row[5]) for row in table(output, "DEPARTURES"))
+    assert int(blocks) == short and abs(int(kg) - kg_short) <= 0.501
+    assert f"\n{kwh} kWh: " in output
+    assert int(jobs) == len(table(output, "HOIST"))
+    assert int(melted) == sum(int(row[4]) for row in table(output, "BLOCKS"))
+    noun = "block" if short == 1 else "blocks"
+    assert verdict == (f"SHORT by {short:,} {noun} ({kg} kg)." if short else "Every order is filled.")
+
+
+def plan_and_check(plant, *options):
+    """Returns the number of blocks short."""
+    ran = subprocess.run(
+        [os.environ["PROGRAM"], *options], input=json.dumps(plant), text=True, capture_output=True
+    )
+    assert ran.stderr == "", ran.stderr
+    assert not re.search(r"\b(nan|inf)", ran.stdout, re.IGNORECASE), ran.stdout
+
+    end_of_plan = minute(max([plant["start"], *(order["departs"] for order in plant["orders"])]))
+    harvests = check_hoist(plant, end_of_plan, ran.stdout)
+    short = check_store(plant, end_of_plan, harvests, ran.stdout)
+    check_electricity(plant, end_of_plan, ran.stdout)
+    check_summary(plant, short, ran.stdout)
+    assert ran.returncode == (1 if short else 0)
+    return short
