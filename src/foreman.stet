@@ -137,6 +137,8 @@ fn Foreman.refills_wait(self) -> Bool {
 
 // The frames that the hoist could usefully move now, each with the need that it would meet.
 fn Foreman.waiting_frames(self) -> List<(FrameId, Need)> {
+  claim every entry in result { @house.may_move(entry.0) }
+
   plant = @house.plant
   refills_wait = @refills_wait()
   var waiting = List<(FrameId, Need)>()
@@ -168,6 +170,8 @@ fn Foreman.longest_unmoved(self) -> FrameId? {
 }
 
 fn Foreman.next_frame(self) -> FrameId? {
+  claim if result is some(frame) { @house.may_move(frame) }
+
   plant = @house.plant
   match @tactics.order {
     :next_boat => @first_waiting((id, need) => (need.departs, -plant.frame_milligrams(id)))
@@ -180,6 +184,8 @@ fn Foreman.next_frame(self) -> FrameId? {
 }
 
 fn Foreman.move(edit self, frame: FrameId) {
+  proved require @house.may_move(frame)
+
   @house.move(frame)
   @last_moved[frame] = @house.now
   @solid_from[frame] = @house.now + @ideal_minutes[@house.plant.frames[frame].can]

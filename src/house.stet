@@ -110,26 +110,57 @@ pub fn House.wait_until(edit self, time: Minute) {
   while @now < time { @pass_minute() }
 }
 
+// What has to be true for a job to begin. Every caller has to prove it, so nothing is left to check
+// at run time. The `can_` functions below are how the planner finds out.
+spec fn House.may_hoist(self, minutes: Int) -> Bool {
+  ends = @now + minutes
+  is_clear = every cut in @plant.power_cuts { ends <= cut.start or cut.end <= @now }
+  ends <= @plant.end() and (is_clear or not @plant.hoist.needs_power)
+}
+
+pub spec fn House.may_harvest(self, frame: FrameId) -> Bool {
+  frame < @tank.heats.size
+    and @tank.heats[frame] is some(heat)
+    and heat <= 0.0
+    and @may_hoist(@plant.hoist.harvest_minutes)
+}
+
+pub spec fn House.may_refill(self, frame: FrameId) -> Bool {
+  frame < @tank.heats.size
+    and @tank.heats[frame] is none
+    and @may_hoist(@plant.hoist.refill_minutes)
+}
+
+pub spec fn House.may_move(self, frame: FrameId) -> Bool {
+  @may_harvest(frame) or @may_refill(frame)
+}
+
 fn House.can_hoist(self, minutes: Int) -> Bool {
   span = Span { start: @now, end: @now + minutes }
   span.end <= @plant.end() and (not @plant.hoist.needs_power or @plant.has_power(span))
 }
 
 pub fn House.can_harvest(self, frame: FrameId) -> Bool {
-  claim if result { @tank.heats[frame] is some(heat) and heat <= 0.0 }
+  claim result == @may_harvest(frame)
 
   @tank.is_solid(frame) and @can_hoist(@plant.hoist.harvest_minutes)
 }
 
 pub fn House.can_refill(self, frame: FrameId) -> Bool {
+  claim result == @may_refill(frame)
+
   @tank.is_empty(frame) and @can_hoist(@plant.hoist.refill_minutes)
 }
 
-pub fn House.can_move(self, frame: FrameId) -> Bool { @can_harvest(frame) or @can_refill(frame) }
+pub fn House.can_move(self, frame: FrameId) -> Bool {
+  claim result == @may_move(frame)
+
+  @can_harvest(frame) or @can_refill(frame)
+}
 
 // The frame leaves the brine as the job begins, and its blocks reach the store as the job ends.
 pub fn House.harvest(edit self, frame: FrameId) {
-  require @can_harvest(frame)
+  proved require @may_harvest(frame)
 
   // No ice stays behind to be harvested twice.
   claim @tank.heats[frame] is none
@@ -145,7 +176,7 @@ pub fn House.harvest(edit self, frame: FrameId) {
 
 // The warm cans enter the brine as the job ends.
 pub fn House.refill(edit self, frame: FrameId) {
-  require @can_refill(frame)
+  proved require @may_refill(frame)
 
   span = Span { start: @now, end: @now + @plant.hoist.refill_minutes }
   brine_c = @tank.brine_c
@@ -156,6 +187,8 @@ pub fn House.refill(edit self, frame: FrameId) {
 
 // Does whichever job the frame is ready for.
 pub fn House.move(edit self, frame: FrameId) {
+  proved require @may_move(frame)
+
   if @tank.is_empty(frame) { @refill(frame) } else { @harvest(frame) }
 }
 

@@ -53,6 +53,8 @@ pub fn Tank.frames_freezing(self) -> Int {
 
 // Empties a frame, and returns the heat that each of its cans held.
 pub fn Tank.lift(edit self, frame: FrameId) -> Joules {
+  proved require frame < @heats.size and @heats[frame] is not none
+
   @heats[frame].take() else panic("only a frame that's in the brine is lifted")
 }
 
