@@ -34,11 +34,17 @@ fn Can.perimeter_m(self) -> F64 { 2.0 * metres(@width_mm + @length_mm) }
 fn Can.latent_heat(self) -> Joules { @kg() * latent_j_per_kg }
 
 pub fn Can.heat_when_filled(self, water_c: F64) -> Joules {
+  // Fresh water never counts as ice, even at 0 °C.
+  claim if 0.0 <= water_c <= 100.0 { result > 0.0 }
+
   @latent_heat() + @kg() * water_j_per_kg_c * water_c
 }
 
 // The heat left when the ice on each wall is this thick.
 pub fn Can.heat_with_shell(self, shell_mm: Millimetres) -> Joules {
+  // There's a liquid core until the shells meet across the can's narrow side.
+  claim (result <= 0.0) == (2 * shell_mm >= min(@width_mm, @length_mm))
+
   core_width = @width_mm - 2 * shell_mm
   core_length = @length_mm - 2 * shell_mm
   if core_width <= 0 or core_length <= 0 { return 0.0 }

@@ -34,6 +34,12 @@ spec fn loaded_blocks(sales: [Sale], can: Int) -> Int {
   sales.sum(sale => if sale.can == can { sale.blocks } else { 0 })
 }
 
+spec fn is_refilled(jobs: [Job], frame: FrameId, after: Int, before: Int) -> Bool {
+  any at in 0..jobs.size {
+    after < at < before and jobs[at].frame == frame and jobs[at].task is :refill
+  }
+}
+
 pub type House {
   pub readonly plant: read Plant,
   pub readonly now: Minute,
@@ -49,6 +55,23 @@ pub type House {
         and harvest.can == @plant.frames[job.frame].can
         and harvest.blocks == @plant.frames[job.frame].cans
         and harvest.heat <= 0.0
+    }
+  }
+  // A harvested frame stays empty until it's refilled, so there's a refill between any two
+  // harvests.
+  claim identical(@tank.plant, @plant)
+  claim every at, job in @jobs {
+    if job.task is :harvest(_) and @tank.heats.get(job.frame) is some(some(_)) {
+      is_refilled(@jobs, job.frame, at, @jobs.size)
+    }
+  }
+  claim every later, job in @jobs {
+    every earlier in 0..later {
+      if job.task is :harvest(_)
+          and @jobs[earlier].task is :harvest(_)
+          and @jobs[earlier].frame == job.frame {
+        is_refilled(@jobs, job.frame, earlier, later)
+      }
     }
   }
   // The hoist moves one frame at a time.
@@ -158,9 +181,21 @@ pub fn House.can_move(self, frame: FrameId) -> Bool {
   @can_harvest(frame) or @can_refill(frame)
 }
 
+// The schedule has gained one job, on this frame, which took all the time since `earlier`.
+pub spec fn House.has_done_one_job_since(self, earlier: House, frame: FrameId) -> Bool {
+  @jobs.last() is some(job)
+    and identical(@jobs, earlier.jobs + [job])
+    and job.frame == frame
+    and job.span == Span { start: earlier.now, end: @now }
+}
+
 // The frame leaves the brine as the job begins, and its blocks reach the store as the job ends.
 pub fn House.harvest(edit self, frame: FrameId) {
   proved require @may_harvest(frame)
+
+  // The job begins now, and records the heat that the frame has in the tank now.
+  claim @has_done_one_job_since(old self, frame)
+  claim @jobs[@jobs.size - 1].task is :harvest(lifted) and (old @tank.heats)[frame] == lifted.heat
 
   // No ice stays behind to be harvested twice.
   claim @tank.heats[frame] is none
@@ -177,6 +212,9 @@ pub fn House.harvest(edit self, frame: FrameId) {
 // The warm cans enter the brine as the job ends.
 pub fn House.refill(edit self, frame: FrameId) {
   proved require @may_refill(frame)
+
+  claim @has_done_one_job_since(old self, frame)
+  claim @jobs[@jobs.size - 1].task is :refill and @tank.is_freshly_filled(frame)
 
   span = Span { start: @now, end: @now + @plant.hoist.refill_minutes }
   brine_c = @tank.brine_c

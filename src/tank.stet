@@ -8,7 +8,7 @@ const brine_j_per_litre_c = 3900.0
 const joules_per_kw_minute = 60_000.0
 
 pub type Tank {
-  plant: read Plant,
+  pub readonly plant: read Plant,
   // For each frame, the heat of one of its cans, or none while the frame is empty and out of the
   // brine. A frame's cans are filled together, so they stay alike.
   pub readonly heats: List<Joules?>,
@@ -19,6 +19,7 @@ pub type Tank {
   // Working space for `run_minute`, which would otherwise allocate on each call.
   conductances: List<F64>,
 }
+  claim @heats.size == @plant.frames.size
 
 fn starting_heat(size: Can, contents: Contents, water_c: F64) -> Joules? {
   match contents {
@@ -29,7 +30,23 @@ fn starting_heat(size: Can, contents: Contents, water_c: F64) -> Joules? {
   }
 }
 
+spec fn starts_solid(size: Can, contents: Contents) -> Bool {
+  match contents {
+    :empty | :water => false
+    :ice_mm(shell_mm) => 2 * shell_mm >= min(size.width_mm, size.length_mm)
+    :solid => true
+  }
+}
+
 pub fn Tank.new(plant: Plant) -> Tank {
+  // A frame begins empty, or solid, only if the plant says so.
+  claim every id, frame in plant.frames { (result.heats[id] is none) == (frame.holds is :empty) }
+  claim every id, frame in plant.frames {
+    if result.heats[id] is some(heat) and plant.cans.get(frame.can) is some(size) {
+      (heat <= 0.0) == starts_solid(size, frame.holds)
+    }
+  }
+
   Tank {
     plant,
     heats: plant.frames.map(
@@ -55,10 +72,27 @@ pub fn Tank.frames_freezing(self) -> Int {
 pub fn Tank.lift(edit self, frame: FrameId) -> Joules {
   proved require frame < @heats.size and @heats[frame] is not none
 
+  claim (old @heats)[frame] is some(heat) and identical(result, heat)
+  claim identical(self, Tank { ..old self, heats: @heats })
+  claim identical(@heats, (old @heats).with_item_at(frame, none))
+
   @heats[frame].take() else panic("only a frame that's in the brine is lifted")
 }
 
+// The frame's cans are full of water at the temperature of the supply.
+pub spec fn Tank.is_freshly_filled(self, frame: FrameId) -> Bool {
+  frame < @heats.size
+    and @heats[frame] is some(heat)
+    and @plant.cans.get(@plant.frames[frame].can) is some(size)
+    and heat == size.heat_when_filled(@plant.tank.water_c)
+    and heat > 0.0
+}
+
 pub fn Tank.lower_filled(edit self, frame: FrameId) {
+  claim @is_freshly_filled(frame)
+  claim identical(self, Tank { ..old self, heats: @heats })
+  claim identical(@heats, (old @heats).with_item_at(frame, @heats[frame]))
+
   @heats[frame] = @plant.cans[@plant.frames[frame].can].heat_when_filled(@plant.tank.water_c)
 }
 
