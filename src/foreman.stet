@@ -44,6 +44,8 @@ type Foreman {
 }
 
 fn Foreman.new(plant: Plant, take tactics: Tactics) -> Foreman {
+  proved require plant.is_in_time_order()
+
   house = House(plant)
   coldest_c = min(plant.tank.setpoint_c, plant.tank.start_c)
   wall = plant.tank.stirred_w_per_m2_c
@@ -194,6 +196,9 @@ fn Foreman.move(edit self, frame: FrameId) {
 // Returns the house as it stands when the last boat has left.
 pub fn run(plant: Plant, tactics: Tactics) -> House {
   from plant
+  proved require plant.is_in_time_order()
+
+  claim result.has_finished(plant)
 
   var foreman = Foreman(plant, tactics)
   while foreman.house.now < plant.end() {

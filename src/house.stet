@@ -16,7 +16,7 @@ pub type Task = harvest(Harvest) | refill
 // One turn of the hoist. `brine_c` is measured as it begins.
 pub data Job { frame: FrameId, task: Task, span: Span, brine_c: F64 }
 
-pub data Sale { can: CanId, blocks: Size, short: Size }
+pub data Sale { can: CanId, blocks: Size, short: Size, loaded_at: Minute }
 
 spec fn opening_blocks(stock: [Stock], can: Int) -> Int {
   stock.sum(lot => if lot.can == can { lot.blocks } else { 0 })
@@ -95,12 +95,28 @@ pub type House {
   claim every id, sale in @sales {
     sale.can == @plant.orders[id].can and sale.blocks + sale.short == @plant.orders[id].blocks
   }
+  // Each boat loads in the minute that it leaves, and none is passed over.
+  claim @plant.is_in_time_order() and @plant.start <= @now
+  claim every id, sale in @sales {
+    sale.loaded_at == @plant.orders[id].departs and sale.loaded_at <= @now
+  }
+  claim if @plant.orders.get(@sales.size) is some(next) { @now <= next.departs }
+  claim every method { identical(@plant, old @plant) }
+
+// The last boat has left, and every one of the plant's orders has its sale.
+pub spec fn House.has_finished(self, plant: Plant) -> Bool {
+  identical(@plant, plant) and @sales.size == plant.orders.size
+}
 
 fn fresh_lot(plant: Plant, blocks: Size, harvested: Minute) -> Lot {
   Lot { blocks, good_until: harvested + plant.store.keeps_minutes() }
 }
 
 pub fn House.new(plant: Plant) -> House {
+  proved require plant.is_in_time_order()
+
+  claim identical(result.plant, plant)
+
   var shelves = List.filled(plant.cans.size, Shelf())
   for stock in plant.stock {
     shelves[stock.can].add(fresh_lot(plant, stock.blocks, stock.harvested))
@@ -110,9 +126,11 @@ pub fn House.new(plant: Plant) -> House {
 }
 
 fn House.load_departing_boats(edit self) {
+  claim if @plant.orders.get(@sales.size) is some(next) { @now < next.departs }
+
   while @plant.orders.get(@sales.size) is some(order) and order.departs <= @now {
     blocks = @shelves[order.can].sell(order.blocks, @now)
-    @sales.push(Sale { can: order.can, blocks, short: order.blocks - blocks })
+    @sales.push(Sale { can: order.can, blocks, short: order.blocks - blocks, loaded_at: @now })
   }
 }
 
@@ -232,6 +250,8 @@ pub fn House.move(edit self, frame: FrameId) {
 
 // Sees the remaining boats off, and closes the books.
 pub fn House.finish(edit self) {
+  claim @has_finished(old @plant)
+
   @wait_until(@plant.end())
   @load_departing_boats()
   for edit shelf in @shelves { shelf.write_off_melted(@now) }

@@ -5,7 +5,7 @@ import ./can { Can, Millimetres }
 import ./clock { Span, Time }
 import ./plant {
   Blocks, CanId, CompressorSpec, Contents, Frame, HoistSpec, Order, Plant, Stock, StoreSpec,
-  TankSpec,
+  TankSpec, are_boats_in_order, is_stock_in_order,
 }
 
 pub data Invalid { message: Text }
@@ -80,7 +80,25 @@ fn Entries.to_order(self, entry: OrderEntry) -> Order {
   Order { boat: entry.boat, departs, can: @find_can(entry.can), blocks: entry.blocks }
 }
 
+fn Entries.sorted_stock(self) -> List<Stock> {
+  claim if succeeds {
+    result.size == @stock.size and is_stock_in_order(result, @start.minute)
+  }
+
+  @stock.map(entry => @to_stock(entry)).sorted_by(stock => stock.harvested)
+}
+
+fn Entries.sorted_orders(self) -> List<Order> {
+  claim if succeeds {
+    result.size == @orders.size and are_boats_in_order(result, @start.minute)
+  }
+
+  @orders.map(entry => @to_order(entry)).sorted_by(order => order.departs)
+}
+
 pub fn parse(source: [u8]) -> Plant {
+  claim if succeeds { result.is_in_time_order() }
+
   entries = decode(source)
   check_distinct("cans", entries.cans.map(entry => "{entry.name}"))
   check_distinct("frames", entries.frames.map(entry => "{entry.name}"))
@@ -92,8 +110,8 @@ pub fn parse(source: [u8]) -> Plant {
     store: entries.store,
     cans: entries.cans.map(entry => entry.to_can()),
     frames: entries.frames.map(entry => entries.to_frame(entry)),
-    stock: entries.stock.map(entry => entries.to_stock(entry)).sorted_by(stock => stock.harvested),
+    stock: entries.sorted_stock(),
     power_cuts: entries.power_cuts.map(cut => Span { start: cut.from.minute, end: cut.to.minute }),
-    orders: entries.orders.map(entry => entries.to_order(entry)).sorted_by(order => order.departs),
+    orders: entries.sorted_orders(),
   }
 }

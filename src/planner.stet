@@ -13,7 +13,9 @@ const default_effort = 50_000_000
 // A short plan gains little from more random changes than this.
 const max_repairs = 2000
 
-pub data Plan { order: HarvestOrder, house: House }
+pub type Plan { pub readonly order: HarvestOrder, pub readonly house: House }
+  // Only a finished plan can be printed, so no boat's shortfall is left out.
+  claim @house.sales.size == @house.plant.orders.size
 
 // Rounded, so that the order in which floats are added can't break a tie.
 fn grams_short(house: House) -> F64 { (house.kg_short() * 1000.0).round() }
@@ -41,8 +43,11 @@ type Search {
   trials_left: Int,
   goal: Goal = :least_shortfall,
 }
+  claim @best.has_finished(@plant)
 
 fn Search.new(plant: Plant, order: HarvestOrder, trials: Int) -> Search {
+  proved require plant.is_in_time_order()
+
   tactics = Tactics { order, max_freezing: plant.frames.size }
   Search { plant, tactics, best: foreman.run(plant, tactics), trials_left: trials }
 }
@@ -97,6 +102,10 @@ fn Search.tune(edit self, goal: Goal) {
 // Tactics apply to the whole plan, so they miss what only one boat needs. This changes single jobs
 // at random, and goes on from any change that does no harm, since it often takes several to help.
 fn repair(plant: Plant, take best: House, trials: Int) -> House {
+  proved require best.has_finished(plant)
+
+  claim result.has_finished(plant)
+
   var rng = random.new(1), current = best
   for _ in 0..min(trials, max_repairs) {
     if best.blocks_short() == 0 { break }
@@ -113,6 +122,10 @@ fn repair(plant: Plant, take best: House, trials: Int) -> House {
 
 // Leaves out the jobs that the plan is better without, such as a refill whose ice is never sold.
 fn trim(plant: Plant, take best: House, trials: Int) -> House {
+  proved require best.has_finished(plant)
+
+  claim result.has_finished(plant)
+
   for job in reverse max(best.jobs.size - trials, 0)..best.jobs.size {
     if job >= best.jobs.size { continue }  // An earlier drop may have taken others with it.
     var timetable = Timetable(best)
@@ -125,6 +138,10 @@ fn trim(plant: Plant, take best: House, trials: Int) -> House {
 }
 
 fn best_plan(plant: Plant, order: HarvestOrder, trials: Int) -> Plan {
+  proved require plant.is_in_time_order()
+
+  claim result.house.has_finished(plant)
+
   var search = Search(plant, order, trials)
 
   // This one is the yardstick, which shows what happens with no planning.
@@ -139,6 +156,10 @@ fn best_plan(plant: Plant, order: HarvestOrder, trials: Int) -> Plan {
 
 // Returns a plan for each harvest order, best first.
 pub fn compare(plant: Plant, effort: Int = default_effort) -> List<Plan> {
+  proved require plant.is_in_time_order()
+
+  claim every plan in result { plan.house.has_finished(plant) }
+
   trials = effort / ((plant.end() - plant.start + 1) * (plant.frames.size + 1))
   var plans = parallel.map(HarvestOrder.all, order => best_plan(plant, order, trials))
   plans.sort_by(plan => cost(plan.house))

@@ -70,6 +70,24 @@ pub data Plant {
   orders: List<Order>,  // In order of departure.
 }
 
+// Each lot was harvested by the start, and they're listed oldest first.
+pub spec fn is_stock_in_order(stock: [Stock], start: Minute) -> Bool {
+  every at, lot in stock {
+    lot.harvested <= start and every earlier in 0..at { stock[earlier].harvested <= lot.harvested }
+  }
+}
+
+// No boat leaves before the start, and they're listed in order of departure.
+pub spec fn are_boats_in_order(orders: [Order], start: Minute) -> Bool {
+  every at, order in orders {
+    start <= order.departs and every earlier in 0..at { orders[earlier].departs <= order.departs }
+  }
+}
+
+pub spec fn Plant.is_in_time_order(self) -> Bool {
+  is_stock_in_order(@stock, @start) and are_boats_in_order(@orders, @start)
+}
+
 // The plan ends when the last boat leaves.
 pub fn Plant.end(self) -> Minute { @orders.last()?.departs else @start }
 

@@ -16,6 +16,9 @@ pub fn Timetable.new(house: House) -> Timetable {
 
 pub fn Timetable.run(self, plant: Plant) -> House {
   from plant
+  proved require plant.is_in_time_order()
+
+  claim result.has_finished(plant)
 
   var house = House(plant), pending = @turns.sorted_by(turn => turn.from)
   while not pending.is_empty() and house.now < plant.end() {
