@@ -5,7 +5,7 @@
 import ./can { Joules }
 import ./clock { Minute, Span }
 import ./plant { CanId, FrameId, Plant, Stock }
-import ./shelf { Lot, Shelf }
+import ./shelf { Lot, Shelf, unmelted }
 import ./tank { Tank }
 
 // What came out of a frame. `heat` is that of each block.
@@ -32,6 +32,28 @@ spec fn hoisted_blocks(jobs: [Job], can: Int) -> Int {
 
 spec fn loaded_blocks(sales: [Sale], can: Int) -> Int {
   sales.sum(sale => if sale.can == can { sale.blocks } else { 0 })
+}
+
+// The blocks of one size that boats loaded in the minutes `from` to `to`, inclusive.
+spec fn loaded_during(sales: [Sale], can: Int, from: Int, to: Int) -> Int {
+  sales.sum(sale => if sale.can == can and from <= sale.loaded_at <= to { sale.blocks } else { 0 })
+}
+
+// The blocks of one size whose harvest had ended by `to`, and that hadn't melted by `from`.
+spec fn good_during(plant: Plant, jobs: [Job], can: Int, from: Int, to: Int) -> Int {
+  earliest = from - plant.store.keeps_hours * 60
+  opening_during(plant.stock, can, earliest, to) + hoisted_during(jobs, can, earliest, to)
+}
+
+spec fn opening_during(stock: [Stock], can: Int, from: Int, to: Int) -> Int {
+  stock.sum(lot => if lot.can == can and from <= lot.harvested <= to { lot.blocks } else { 0 })
+}
+
+spec fn hoisted_during(jobs: [Job], can: Int, from: Int, to: Int) -> Int {
+  jobs.sum(job => match job.task {
+    :harvest(harvest) if harvest.can == can and from <= job.span.end <= to => harvest.blocks
+    else => 0
+  })
 }
 
 spec fn is_refilled(jobs: [Job], frame: FrameId, after: Int, before: Int) -> Bool {
@@ -101,6 +123,25 @@ pub type House {
     sale.loaded_at == @plant.orders[id].departs and sale.loaded_at <= @now
   }
   claim if @plant.orders.get(@sales.size) is some(next) { @now <= next.departs }
+  // The boats that leave in any stretch of time load no more than the ice that was in the store,
+  // unmelted, during it. The second claim says that this leaves enough for what's on the shelves.
+  claim every can in 0..@shelves.size {
+    every from: Minute {
+      every to: Minute {
+        loaded_during(@sales, can, from, to) <= good_during(@plant, @jobs, can, from, to)
+      }
+    }
+  }
+  claim every can, shelf in @shelves {
+    every from: Minute {
+      every to: Minute {
+        if @now <= to {
+          loaded_during(@sales, can, from, to) + unmelted(shelf.lots, from)
+            <= good_during(@plant, @jobs, can, from, to)
+        }
+      }
+    }
+  }
   claim every method { identical(@plant, old @plant) }
 
 // The last boat has left, and every one of the plant's orders has its sale.
@@ -118,19 +159,42 @@ pub fn House.new(plant: Plant) -> House {
   claim identical(result.plant, plant)
 
   var shelves = List.filled(plant.cans.size, Shelf())
-  for stock in plant.stock {
+  for at, stock in plant.stock {
+    invariant every can, shelf in shelves {
+      every from: Minute {
+        every to: Minute {
+          if plant.start <= to {
+            unmelted(shelf.lots, from)
+              <= opening_during(plant.stock[..at], can, from - plant.store.keeps_hours * 60, to)
+          }
+        }
+      }
+    }
+
     shelves[stock.can].add(fresh_lot(plant, stock.blocks, stock.harvested))
   }
 
   House { plant, now: plant.start, tank: Tank(plant), shelves }
 }
 
+fn House.load_next_boat(edit self) {
+  proved require @plant.orders.get(@sales.size) is some(next) and next.departs <= @now
+
+  // A boat is short only if it took all the good ice of its size.
+  claim @sales.last() is some(sale)
+    and @sales == old @sales + [sale]
+    and (sale.short == 0 or sale.blocks == unmelted((old @shelves)[sale.can].lots, @now))
+
+  order = @plant.orders[@sales.size]
+  blocks = @shelves[order.can].sell(order.blocks, @now)
+  @sales.push(Sale { can: order.can, blocks, short: order.blocks - blocks, loaded_at: @now })
+}
+
 fn House.load_departing_boats(edit self) {
   claim if @plant.orders.get(@sales.size) is some(next) { @now < next.departs }
 
   while @plant.orders.get(@sales.size) is some(order) and order.departs <= @now {
-    blocks = @shelves[order.can].sell(order.blocks, @now)
-    @sales.push(Sale { can: order.can, blocks, short: order.blocks - blocks, loaded_at: @now })
+    @load_next_boat()
   }
 }
 

@@ -13,7 +13,7 @@ pub type Shelf {
   // Blocks harvested always equal blocks sold, stored and written off as melted.
   claim @harvested == @sold + @lots.sum(lot => lot.blocks) + @melted
 
-spec fn unmelted(lots: [Lot], now: Minute) -> Int {
+pub spec fn unmelted(lots: [Lot], now: Minute) -> Int {
   lots.filter(lot => now <= lot.good_until).sum(lot => lot.blocks)
 }
 
@@ -26,6 +26,7 @@ pub fn Shelf.stored(self) -> Int {
 }
 
 pub fn Shelf.add(edit self, lot: Lot) {
+  claim @lots == old @lots + [lot]
   claim @harvested == old @harvested + lot.blocks
   claim @sold == old @sold and @melted == old @melted
 
@@ -36,6 +37,7 @@ pub fn Shelf.add(edit self, lot: Lot) {
 pub fn Shelf.write_off_melted(edit self, now: Minute) {
   claim @lots.sum(lot => lot.blocks) == unmelted(old @lots, now)
   claim @harvested == old @harvested and @sold == old @sold
+  claim every time: Minute { unmelted(@lots, time) == unmelted(old @lots, max(time, now)) }
 
   before = @stored()
   @lots.retain(lot => now <= lot.good_until)
@@ -45,6 +47,9 @@ pub fn Shelf.write_off_melted(edit self, now: Minute) {
 fn take_oldest(edit lots: List<Lot>, wanted: Size) -> Size {
   claim result == min(wanted, (old lots).sum(lot => lot.blocks))
   claim lots.sum(lot => lot.blocks) == (old lots).sum(lot => lot.blocks) - result
+  claim every time: Minute {
+    unmelted(old lots, time) - result <= unmelted(lots, time) <= unmelted(old lots, time)
+  }
 
   var needed: Size = wanted
   while not lots.is_empty() {
@@ -64,6 +69,11 @@ pub fn Shelf.sell(edit self, wanted: Size, now: Minute) -> Size {
   // A boat never gets melted ice, and is never left short while there's good ice on the shelf.
   claim result == min(wanted, unmelted(old @lots, now))
   claim @sold == old @sold + result and @harvested == old @harvested
+
+  // What's sold comes out of the unmelted ice, and no block's life gets longer.
+  claim every time: Minute {
+    unmelted(@lots, time) + (if time <= now { result } else { 0 }) <= unmelted(old @lots, time)
+  }
 
   @write_off_melted(now)
   taken = take_oldest(edit @lots, wanted)
