@@ -45,3 +45,17 @@ test "a square can, whose core shrinks to a point, freezes sooner than a longer 
   expect can_of(200, 200).minutes_from_water(28.0, -10.0)
     < can_of(200, 300).minutes_from_water(28.0, -10.0)
 }
+
+// The tank's claims take a can's conductance and temperature as given.
+test "heat only flows from warm to cold, and a can never overshoots the brine" (
+  can: Can,
+  percent_liquid: i8,
+  brine: i8,
+) {
+  heat = can.latent_heat() * F64(percent_liquid) / 100.0
+  (was_c, brine_c) = (can.temperature(heat), F64(brine))
+  conductance = can.conductance(heat, each(10.0, 120.0, 1e6))
+  now_c = can.temperature(heat - conductance * (was_c - brine_c))
+  expect conductance > 0.0
+  expect min(was_c, brine_c) - 1e-9 <= now_c <= max(was_c, brine_c) + 1e-9
+}

@@ -107,6 +107,11 @@ pub type House {
       every cut in @plant.power_cuts { job.span.end <= cut.start or cut.end <= job.span.start }
     }
   }
+  // The tank runs once for each minute on the clock, and has power only outside the cuts.
+  claim @tank.power_history.size == @now - @plant.start
+  claim every elapsed, had_power in @tank.power_history {
+    had_power == not any cut in @plant.power_cuts { cut.start <= @plant.start + elapsed < cut.end }
+  }
   // Ice enters the books only as opening stock or from the hoist, and is sold only to boats.
   claim every can, shelf in @shelves {
     shelf.harvested == opening_blocks(@plant.stock, can) + hoisted_blocks(@jobs, can)

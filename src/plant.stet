@@ -32,6 +32,10 @@ pub data TankSpec is Json {
   still_w_per_m2_c: WallRating = 60.0,
 }
 
+pub fn TankSpec.wall_w_per_m2_c(self, has_power: Bool) -> F64 {
+  if has_power { @stirred_w_per_m2_c } else { @still_w_per_m2_c }
+}
+
 pub data CompressorSpec is Json { cooling_kw: Rating, electric_kw: Rating }
 
 pub data HoistSpec is Json {

@@ -1,11 +1,13 @@
 // The brine tank, through which every frame affects the others.
 import ./can { Can, Joules, is_solid, seconds_per_minute }
+import ./compressor { Cooling, joules_per_kw_minute }
 import ./plant { Contents, FrameId, Plant }
 
 // For a salt brine of about 20%.
 const brine_j_per_litre_c = 3900.0
 
-const joules_per_kw_minute = 60_000.0
+// A float counts whole minutes exactly for far longer than this, which is two million years.
+const exact_minutes = 1 << 40
 
 pub type Tank {
   pub readonly plant: read Plant,
@@ -16,10 +18,17 @@ pub type Tank {
   pub readonly warmest_brine_c: F64,
   pub readonly compressor_minutes: F64 = 0.0,
   powered_minutes: Int = 0,
+  // Whether there was power, for each minute that the tank has run.
+  pub readonly power_history: ProofOnly<List<Bool>> = proof_only([]),
   // Working space for `run_minute`, which would otherwise allocate on each call.
   conductances: List<F64>,
 }
   claim @heats.size == @plant.frames.size
+  // The compressor never runs for longer than the power has been on.
+  claim @powered_minutes == @power_history.count(had_power => had_power)
+  claim if @powered_minutes <= exact_minutes { 0.0 <= @compressor_minutes <= F64(@powered_minutes) }
+  // The brine's temperature changes only as a minute is run.
+  claim every method except [run_minute] { identical(@brine_c, old @brine_c) }
 
 fn starting_heat(size: Can, contents: Contents, water_c: F64) -> Joules? {
   match contents {
@@ -39,6 +48,8 @@ spec fn starts_solid(size: Can, contents: Contents) -> Bool {
 }
 
 pub fn Tank.new(plant: Plant) -> Tank {
+  claim result.brine_c == plant.tank.start_c
+
   // A frame begins empty, or solid, only if the plant says so.
   claim every id, frame in plant.frames { (result.heats[id] is none) == (frame.holds is :empty) }
   claim every id, frame in plant.frames {
@@ -101,21 +112,51 @@ pub spec fn Tank.has_same_frames_as(self, other: Tank) -> Bool {
     and every id in 0..@heats.size { (@heats[id] is none) == (other.heats[id] is none) }
 }
 
-// Moves a minute's heat between the cans, the air, the brine and the compressor. Each flow uses the
-// brine's temperature at the end of the minute, which keeps even a very small tank from
-// oscillating.
-pub fn Tank.run_minute(edit self, has_power: Bool) {
-  claim @has_same_frames_as(old self)
+// The brine ends a minute at a weighted mean of its own temperature, the air's and each can's.
+// `weight` is the sum of the weights, in joules for each degree, and `joules` is the weighted sum.
+data Mixture { weight: F64, joules: Joules }
+
+// The mixture of the brine, the air, and every can that's in the brine on the first `frames`
+// frames.
+spec fn mixture_of(
+  plant: Plant,
+  brine_c: F64,
+  heats: [Joules?],
+  wall: F64,
+  frames: Int,
+) -> Mixture {
+  if not (0 < frames <= min(heats.size, plant.frames.size)) {
+    brine = plant.tank.brine_litres * brine_j_per_litre_c
+    air = plant.tank.leak_w_per_c * seconds_per_minute
+    return Mixture { weight: brine + air, joules: brine * brine_c + air * plant.tank.air_c }
+  }
+
+  others = mixture_of(plant, brine_c, heats, wall, frames - 1)
+  frame = plant.frames[frames - 1]
+  heat = heats[frames - 1] else return others
+  size = plant.cans.get(frame.can) else return others
+  weight = size.conductance(heat, wall) * F64(frame.cans)
+  Mixture {
+    weight: others.weight + weight,
+    joules: others.joules + weight * size.temperature(heat),
+  }
+}
+
+// Also works out the conductance of each frame that's in the brine.
+fn Tank.mix(edit self, wall: F64) -> Mixture {
+  claim identical(result, mixture_of(@plant, @brine_c, @heats, wall, @heats.size))
+  claim identical(self, Tank { ..old self, conductances: @conductances })
+  claim @has_conductances(wall, @heats.size)
 
   tank = @plant.tank
-  wall = if has_power { tank.stirred_w_per_m2_c } else { tank.still_w_per_m2_c }
-
-  // The brine ends at a weighted mean of its own temperature, the air's and each can's.
   brine_weight = tank.brine_litres * brine_j_per_litre_c
   air_weight = tank.leak_w_per_c * seconds_per_minute
   var weight = brine_weight + air_weight
   var joules = brine_weight * @brine_c + air_weight * tank.air_c
   for id, frame in @plant.frames {
+    invariant identical(Mixture { weight, joules }, mixture_of(@plant, @brine_c, @heats, wall, id))
+    invariant @has_conductances(wall, id)
+
     heat = @heats[id] else continue
     size = @plant.cans[frame.can]
     @conductances[id] = size.conductance(heat, wall)
@@ -124,25 +165,94 @@ pub fn Tank.run_minute(edit self, has_power: Bool) {
     joules += frame_weight * size.temperature(heat)
   }
 
-  if has_power {
-    @powered_minutes += 1
-    joules += tank.agitator_kw * joules_per_kw_minute
+  Mixture { weight, joules }
+}
 
-    // The thermostat runs the compressor for as much of the minute as the setpoint calls for.
-    capacity = @plant.compressor.cooling_kw * joules_per_kw_minute
-    removed = min(joules - weight * tank.setpoint_c, capacity)
-    if removed > 0.0 {
-      joules -= removed
-      @compressor_minutes += removed / capacity
+// The working space is up to date for the first `frames` frames.
+spec fn Tank.has_conductances(self, wall: F64, frames: Int) -> Bool {
+  every id, frame in @plant.frames {
+    if id < frames and @heats[id] is some(heat) and @plant.cans.get(frame.can) is some(size) {
+      id < @conductances.size and identical(@conductances[id], size.conductance(heat, wall))
     }
   }
+}
 
-  @brine_c = joules / weight
-  @warmest_brine_c = max(@warmest_brine_c, @brine_c)
+// Each can has lost just the heat that flows in a minute to the brine, at its present temperature.
+spec fn Tank.has_cooled_from(self, earlier: [Joules?], wall: F64) -> Bool {
+  every id, frame in @plant.frames {
+    if earlier.get(id) is some(some(was)) and @plant.cans.get(frame.can) is some(size) {
+      flow = size.conductance(was, wall) * (size.temperature(was) - @brine_c)
+      @heats[id] is some(heat) and identical(heat, was - flow)
+    }
+  }
+}
+
+fn Tank.cool_cans(edit self, wall: ProofOnly<F64>) {
+  proved require @has_conductances(wall, @heats.size)
+
+  claim @has_same_frames_as(old self) and @has_cooled_from(old @heats, wall)
+  claim identical(self, Tank { ..old self, heats: @heats })
+
   for id, frame in @plant.frames {
     heat = @heats[id] else continue
     @heats[id] = heat - @conductances[id] * (@plant.cans[frame.can].temperature(heat) - @brine_c)
   }
+}
+
+// The brine has mixed with the air and every can, gained the agitator's heat and lost only
+// `cooling`, whose running time has been counted.
+spec fn Tank.has_mixed_from(self, earlier: Tank, has_power: Bool, cooling: Cooling) -> Bool {
+  wall = @plant.tank.wall_w_per_m2_c(has_power)
+  mixed = mixture_of(@plant, earlier.brine_c, earlier.heats, wall, earlier.heats.size)
+  stirring = if has_power { @plant.tank.agitator_kw * 60_000.0 } else { 0.0 }
+  identical(@brine_c, (mixed.joules + stirring - cooling.joules) / mixed.weight)
+    and identical(@compressor_minutes, earlier.compressor_minutes + cooling.minutes)
+}
+
+// Rounding can't carry a sum of shares of minutes past the number of those minutes.
+proof fn share_fits(total: F64, share: F64, minutes: Size) {
+  require minutes <= exact_minutes, 0.0 <= total <= F64(minutes), 0.0 <= share <= 1.0
+
+  claim 0.0 <= total + share <= F64(minutes + 1)
+
+  prove 0.0 <= total + share <= F64(minutes) + 1.0
+  prove F64(minutes) + 1.0 <= F64(minutes + 1)
+}
+
+// Moves a minute's heat between the cans, the air, the brine and the compressor. Each flow uses the
+// brine's temperature at the end of the minute, which keeps even a very small tank from
+// oscillating.
+pub fn Tank.run_minute(edit self, has_power: Bool) {
+  claim @has_same_frames_as(old self)
+  claim @power_history == old @power_history + [has_power]
+
+  // Cold is never free. That the flows balance, to within rounding, is only tested.
+  claim @has_cooled_from(old @heats, @plant.tank.wall_w_per_m2_c(has_power))
+  claim any cooling: Cooling {
+    cooling.is_possible(@plant.compressor, has_power)
+      and @has_mixed_from(old self, has_power, cooling)
+  }
+
+  tank = @plant.tank
+  wall = tank.wall_w_per_m2_c(has_power)
+  mixed = @mix(wall)
+  stirring = if has_power { tank.agitator_kw * joules_per_kw_minute } else { 0.0 }
+  joules = mixed.joules + stirring
+  excess = joules - mixed.weight * tank.setpoint_c
+  cooling = compressor.run_minute(@plant.compressor, has_power, excess)
+  prove if @powered_minutes <= exact_minutes {
+    0.0 <= @compressor_minutes + cooling.minutes <= F64(@powered_minutes + 1)
+  } by {
+    share_fits(@compressor_minutes, cooling.minutes, @powered_minutes)
+  }
+
+  @compressor_minutes += cooling.minutes
+  if has_power { @powered_minutes += 1 }
+  @power_history = proof_only(@power_history + [has_power])
+  @brine_c = (joules - cooling.joules) / mixed.weight
+  @warmest_brine_c = max(@warmest_brine_c, @brine_c)
+  @cool_cans(proof_only(wall))
+  prove @has_mixed_from(old self, has_power, cooling)
 }
 
 pub fn Tank.compressor_kwh(self) -> F64 {

@@ -70,3 +70,23 @@ test "every joule is accounted for, and the compressor stays within its capacity
     expect -12.000_001 < tank.brine_c
   }
 }
+
+test "a refill's heat ends up in the brine, when it has nowhere else to go" {
+  var sealed = plant_with([:empty])
+  sealed.tank.leak_w_per_c = 0.0
+  sealed.tank.brine_litres = 10_000.0
+  sealed.tank.water_c = each(0.0, 19.0, 60.0)
+  sealed.frames[0].can = 1
+  var tank = Tank(sealed)
+  for _ in 0..3 {
+    before_c = tank.brine_c
+    tank.lower_filled(0)
+    expect not tank.is_solid(0)
+    for _ in 0..24 * 60 { tank.run_minute(false) }
+
+    // Ten 6 kg cans cool to 0 °C, freeze, and cool to the brine's temperature.
+    given = 60.0 * (4186.0 * sealed.tank.water_c + 334_000.0 - 2050.0 * tank.brine_c)
+    expect ((tank.brine_c - before_c) * 10_000.0 * 3900.0 - given).abs() < 1.0
+    _ = tank.lift(0)
+  }
+}
