@@ -53,6 +53,12 @@ test "each harvest order picks its own frame" {
   expect run(made, Tactics { ..plain, order }).jobs[0].frame == first
 }
 
+test "in rotation, a frame that has just been moved waits for the others" {
+  made = plant_with([:solid, :solid, :solid], [(1, 30), (40, 30)])
+  house = run(made, Tactics { ..plain, order: each(HarvestOrder.rotation, :keep_full) })
+  expect house.jobs[..6].map(job => job.frame) == [0, 1, 2, 0, 1, 2]
+}
+
 test "a pause keeps warm cans out until the next boat's ice is harvested" {
   made = plant_with([:ice_mm(55), :empty, :empty, :empty], [(5, 10), (40, 30)])
   expect run(made, plain).blocks_short() == 10

@@ -7,6 +7,27 @@ test "a frame with the thinnest liquid core can't be harvested" {
   expect [0, 1, 2, 3].map(frame => house.can_refill(frame)) == [false, false, false, true]
 }
 
+test "ice that thaws in a power cut has to freeze again before it's harvested" {
+  var made = plant_with([:solid], [(72, 10)])
+  made.power_cuts = [Span { start: 0, end: 48 * 60 }]
+  var house = House(made)
+  house.wait_until(48 * 60)
+  expect not house.can_harvest(0)
+  house.wait_until(60 * 60)
+  expect house.can_harvest(0)
+}
+
+test "each job records the brine's temperature as it begins" {
+  made = plant_with([:solid, :water, :water], [(2, 1)])
+  var house = House(made)
+  house.wait_until(30)
+  for job in 0..2 {
+    brine_c = house.tank.brine_c
+    house.move(0)
+    expect house.jobs[job].brine_c == brine_c and house.tank.brine_c > brine_c
+  }
+}
+
 test "a harvest is in time for a boat only if it has ended when the boat leaves" {
   (begins, loaded) = each((50, 7), (51, 0))
   made = plant_with([:solid], [(1, 7), (2, 1)])

@@ -50,11 +50,11 @@ spec fn starts_solid(size: Can, contents: Contents) -> Bool {
 pub fn Tank.new(plant: Plant) -> Tank {
   claim result.brine_c == plant.tank.start_c
 
-  // A frame begins empty, or solid, only if the plant says so.
+  // A frame begins empty, or solid, only if the plant says so, and never colder than 0 °C.
   claim every id, frame in plant.frames { (result.heats[id] is none) == (frame.holds is :empty) }
   claim every id, frame in plant.frames {
     if result.heats[id] is some(heat) and plant.cans.get(frame.can) is some(size) {
-      (heat <= 0.0) == starts_solid(size, frame.holds)
+      heat >= 0.0 and (heat <= 0.0) == starts_solid(size, frame.holds)
     }
   }
 

@@ -24,6 +24,20 @@ test "an ample compressor holds the setpoint, so a can freezes as in steady brin
   expect minutes_until_first_is_solid(ample) == ample.cans[0].minutes_to_freeze(fresh, -12.0, 120.0)
 }
 
+test "a can's wall passes heat at the plant's own rate, with the power on and off" {
+  (has_power, wall) = each((true, 200.0), (false, 35.0))
+  var made = plant_with([:water])
+  made.tank.stirred_w_per_m2_c = 200.0
+  made.tank.still_w_per_m2_c = 35.0
+  made.tank.water_c = 19.0
+  var tank = Tank(made)
+  tank.run_minute(has_power)
+
+  // There's no ice yet, and the four sides are 0.8 m around and 0.667 m deep.
+  lost = made.cans[0].heat_when_filled(19.0) - tank.lift(0)
+  expect (lost - wall * 0.8 * 0.667 * (19.0 - tank.brine_c) * 60.0).abs() < 0.01
+}
+
 test "an idle tank pays only for its leak and its agitator" {
   idle = plant_with([])
   var tank = Tank(idle)

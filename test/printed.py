@@ -6,6 +6,7 @@ import subprocess
 from datetime import datetime, timedelta
 
 ORIGIN = datetime(2027, 1, 8)
+ORDERS = ["next-boat", "rotation", "biggest-first", "best-fit", "keep-full"]
 
 
 def at(hours=0, minutes=0):
@@ -19,6 +20,10 @@ def minute(text):
 def table(output, title):
     section = next(part for part in output.split("\n\n") if part.startswith(title))
     return [re.split(r"  +", line) for line in section.splitlines()[2:]]
+
+
+def block_kg(can):
+    return can["width_mm"] * can["length_mm"] * can["depth_mm"] / 1e6
 
 
 def dark_minutes(plant):
@@ -73,6 +78,7 @@ def check_store(plant, end_of_plan, harvests, output):
         books[can]["sold"] += blocks - unsold
         books[can]["melted" if made + life < end_of_plan else "stored"] += unsold
     assert table(output, "BLOCKS") == [[can, *map(str, row.values())] for can, row in books.items()]
+    assert ("WITH THE OPENING STOCK" in output) == bool(stock)
     return short
 
 
@@ -94,17 +100,26 @@ def check_summary(plant, short, output):
     heading, verdict = output.splitlines()[:2]
     rows = {row[0]: row[1:] for row in table(output, "HARVEST ORDERS")}
     blocks, kg, kwh, jobs, melted = rows[heading.split()[-1]]
-    block_kg = {
-        can["name"]: can["width_mm"] * can["length_mm"] * can["depth_mm"] / 1e6
-        for can in plant["cans"]
-    }
-    kg_short = sum(block_kg[row[2]] * int(row[5]) for row in table(output, "DEPARTURES"))
+    kg_by_size = {can["name"]: block_kg(can) for can in plant["cans"]}
+    kg_short = sum(kg_by_size[row[2]] * int(row[5]) for row in table(output, "DEPARTURES"))
     assert int(blocks) == short and abs(int(kg) - kg_short) <= 0.501
     assert f"\n{kwh} kWh: " in output
     assert int(jobs) == len(table(output, "HOIST"))
     assert int(melted) == sum(int(row[4]) for row in table(output, "BLOCKS"))
     noun = "block" if short == 1 else "blocks"
     assert verdict == (f"SHORT by {short:,} {noun} ({kg} kg)." if short else "Every order is filled.")
+
+
+def check_ranking(plant, options, output):
+    """Plans are ranked by weight short, electricity and jobs, and the first is shown by default."""
+    rows = table(output, "HARVEST ORDERS")
+    assert sorted(row[0] for row in rows) == sorted(ORDERS)
+    assert output.splitlines()[0].split()[-1] == (options[1] if options else rows[0][0])
+
+    # Weights are printed in whole kilograms, so they show a tie only if blocks weigh those too.
+    shows_ties = all(block_kg(can).is_integer() for can in plant["cans"])
+    costs = [list(map(float, row[2:5] if shows_ties else row[2:3])) for row in rows]
+    assert costs == sorted(costs)
 
 
 def plan_and_check(plant, *options):
@@ -120,5 +135,6 @@ def plan_and_check(plant, *options):
     short = check_store(plant, end_of_plan, harvests, ran.stdout)
     check_electricity(plant, end_of_plan, ran.stdout)
     check_summary(plant, short, ran.stdout)
+    check_ranking(plant, options, ran.stdout)
     assert ran.returncode == (1 if short else 0)
     return short

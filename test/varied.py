@@ -3,9 +3,7 @@
 import json
 import random
 
-from printed import at, plan_and_check
-
-ORDERS = ["next-boat", "rotation", "biggest-first", "best-fit", "keep-full"]
+from printed import ORDERS, at, plan_and_check
 
 
 def random_plant(rng):
@@ -40,7 +38,7 @@ def random_plant(rng):
         "store": {"keeps_hours": rng.randint(1, 6)},
         "cans": [
             {"name": "thin", "width_mm": 30, "length_mm": 200, "depth_mm": 500},
-            {"name": "thick", "width_mm": 70, "length_mm": 150, "depth_mm": 600},
+            {"name": "thick", "width_mm": 70, "length_mm": 200, "depth_mm": 500},
         ],
         "frames": [
             {"name": f"F{n}", "can": size(), "cans": rng.randint(1, 9), "holds": rng.choice(contents)}
