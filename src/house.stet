@@ -70,6 +70,10 @@ pub type House {
   pub readonly jobs: List<Job> = [],
   pub readonly sales: List<Sale> = [],  // One for each order whose boat has left.
 }
+  claim identical(@tank.plant, @plant) and @shelves.size == @plant.cans.size
+  claim every method { identical(@plant, old @plant) }
+  // No job gets into the schedule without the claims on `harvest` or `refill`.
+  claim every method except [harvest, refill, move] { identical(@jobs, old @jobs) }
   // A harvest takes every can on the frame, and none of them has a liquid core.
   claim every job in @jobs {
     if job.task is :harvest(harvest) {
@@ -81,7 +85,6 @@ pub type House {
   }
   // A harvested frame stays empty until it's refilled, so there's a refill between any two
   // harvests.
-  claim identical(@tank.plant, @plant)
   claim every at, job in @jobs {
     if job.task is :harvest(_) and @tank.heats.get(job.frame) is some(some(_)) {
       is_refilled(@jobs, job.frame, at, @jobs.size)
@@ -147,7 +150,6 @@ pub type House {
       }
     }
   }
-  claim every method { identical(@plant, old @plant) }
 
 // The last boat has left, and every one of the plant's orders has its sale.
 pub spec fn House.has_finished(self, plant: Plant) -> Bool {
@@ -214,7 +216,7 @@ pub fn House.pass_minute(edit self) {
 }
 
 pub fn House.wait_until(edit self, time: Minute) {
-  claim @now >= time
+  claim @now == max(old @now, time)
   claim @tank.has_same_frames_as(old @tank)
 
   while @now < time { @pass_minute() }

@@ -38,6 +38,7 @@ pub fn Shelf.write_off_melted(edit self, now: Minute) {
   claim @lots.sum(lot => lot.blocks) == unmelted(old @lots, now)
   claim @harvested == old @harvested and @sold == old @sold
   claim every time: Minute { unmelted(@lots, time) == unmelted(old @lots, max(time, now)) }
+  claim every time: Minute { unmelted(@lots, time) <= unmelted(old @lots, time) }
 
   before = @stored()
   @lots.retain(lot => now <= lot.good_until)

@@ -29,6 +29,10 @@ pub type Tank {
   claim if @powered_minutes <= exact_minutes { 0.0 <= @compressor_minutes <= F64(@powered_minutes) }
   // The brine's temperature changes only as a minute is run.
   claim every method except [run_minute] { identical(@brine_c, old @brine_c) }
+  // So does a can's heat, unless it's emptied or filled.
+  claim every method except [run_minute, cool_cans, lift, lower_filled] {
+    identical(@heats, old @heats)
+  }
 
 fn starting_heat(size: Can, contents: Contents, water_c: F64) -> Joules? {
   match contents {
