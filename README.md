@@ -89,19 +89,40 @@ the same at any brine temperature, and the hoist's own electricity isn't counted
 been compared with a real plant, and a plan has no spare time built in.** Time one batch, and lower
 `stirred_w_per_m2_c` or `cooling_kw` if your ice is slower than planned.
 
-**Proved,** of every schedule that the simulated ice house carries out:
+### What's proved
 
-- No harvested block has liquid left in it, by the model's count of its heat. Ice reaches the store
-  only from those harvests or as opening stock.
-- A harvest takes every can on its frame, and leaves the frame empty.
-- Hoist jobs never overlap, and an electric hoist's jobs never overlap a power cut.
-- For each size, blocks harvested equal blocks sold, stored and melted.
-- The store gives what it's asked for or all its unmelted blocks of that size, whichever is less.
-- For each boat that has left, blocks loaded and blocks short add up to its order.
+The proofs cover every plan for every file that's accepted. They begin with the plant as it was read,
+and end with the plan before it's printed. None rests on a check of its rule at run time. The numbers
+are those of the rules in [NOTES.md](NOTES.md).
 
-The proofs about liquid cores and power cuts rest on a check that runs before every hoist job. It
-would stop the program if the planner ever asked for a job that breaks them.
+1. **No liquid core.** Ice reaches the store only as opening stock or from a harvest, and a frame is
+   harvested only if the model's count of its heat in the tank, in that minute, says that it's solid.
+   There's a refill between any two harvests of a frame, and it leaves the cans full of water at
+   `water_c`. A frame starts out solid only if it's entered so, or its shells meet.
+   How fast a can freezes is only tested.
+2. **Whole frames.** A harvest takes every can on its frame, and leaves the frame empty.
+3. **One hoist.** Jobs never overlap, and an electric hoist's jobs never overlap a power cut.
+4. **The books.** For each size, blocks harvested equal blocks sold, stored and melted.
+5. **No false promise.** Every order has a sale, made in the minute that its boat leaves, whose blocks
+   loaded and short add up to the order. The boats that leave in any stretch of time load no more
+   blocks of a size than were harvested by its end and still unmelted at its start. A boat is short
+   only if it took all the blocks of its size that the store counts as unmelted.
+   That the oldest go first, and that none is written off early, is only tested.
+6. **Cold is never free.** The tank runs once for each minute of the plan. In a minute the compressor
+   takes out no more than its capacity, and nothing in a power cut. All that it takes out is counted
+   in its running time, which is never longer than the power has been on. The brine's temperature
+   changes only by the model's formula for a minute, which counts every can that's in it. A can
+   loses only what that formula passes to the brine.
+   The claim restates the formula, so that it neither makes nor loses heat is only tested.
 
-**Only tested:** the freezing times (against Plank's equation and a second simulation), the balance of
-heat, the compressor's limit, electricity, that each boat asks for its whole order as it leaves, the
-minute at which blocks melt, the search and its ranking, reading the file, and printing the plan.
+### What's only tested
+
+- **Reading and printing.** Tests check that each field reaches the plant, and that boats which leave
+  together keep the file's order. For 100 varied plants, a large one and 32 extreme ones, a script
+  works out the departures and the books from just the file and the printed hoist schedule, and
+  compares every row.
+- **The physics.** Freezing times are compared with Plank's equation and a second simulation. Other
+  tests count every joule, check that heat flows only from warm to cold, and check the kWh.
+- **The search,** and the ranking of its plans.
+- **That the program always finishes without a crash.** It's proved that the planner never asks for a
+  job that breaks a rule, but indexes and arithmetic may be checked at run time.
