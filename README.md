@@ -97,9 +97,9 @@ are those of the rules in [NOTES.md](NOTES.md).
 
 1. **No liquid core.** Ice reaches the store only as opening stock or from a harvest, and a frame is
    harvested only if the model's count of its heat in the tank, in that minute, says that it's solid.
-   There's a refill between any two harvests of a frame, and it leaves the cans full of water at
-   `water_c`. A frame starts out solid only if it's entered so, or its shells meet.
-   How fast a can freezes is only tested.
+   There's a refill between any two harvests of a frame, and fresh water never counts as ice. A frame
+   starts out solid only if it's entered so, or its shells meet.
+   How much heat a can of water holds, and how fast it freezes, is only tested.
 2. **Whole frames.** A harvest takes every can on its frame, and leaves the frame empty.
 3. **One hoist.** Jobs never overlap, and an electric hoist's jobs never overlap a power cut.
 4. **The books.** For each size, blocks harvested equal blocks sold, stored and melted.
