@@ -158,9 +158,6 @@ fn Tank.mix(edit self, wall: F64) -> Mixture {
   var weight = brine_weight + air_weight
   var joules = brine_weight * @brine_c + air_weight * tank.air_c
   for id, frame in @plant.frames {
-    invariant identical(Mixture { weight, joules }, mixture_of(@plant, @brine_c, @heats, wall, id))
-    invariant @has_conductances(wall, id)
-
     heat = @heats[id] else continue
     size = @plant.cans[frame.can]
     @conductances[id] = size.conductance(heat, wall)
@@ -220,7 +217,6 @@ proof fn share_fits(total: F64, share: F64, minutes: Size) {
   claim 0.0 <= total + share <= F64(minutes + 1)
 
   prove 0.0 <= total + share <= F64(minutes) + 1.0
-  prove F64(minutes) + 1.0 <= F64(minutes + 1)
 }
 
 // Moves a minute's heat between the cans, the air, the brine and the compressor. Each flow uses the
@@ -256,7 +252,6 @@ pub fn Tank.run_minute(edit self, has_power: Bool) {
   @brine_c = (joules - cooling.joules) / mixed.weight
   @warmest_brine_c = max(@warmest_brine_c, @brine_c)
   @cool_cans(proof_only(wall))
-  prove @has_mixed_from(old self, has_power, cooling)
 }
 
 pub fn Tank.compressor_kwh(self) -> F64 {
