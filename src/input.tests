@@ -107,6 +107,13 @@ test "refuses parts that disagree" {
     == "stock is harvested at 2027-01-08 06:01, after the start"
 }
 
+test "refuses a stirred wall rate that's been lowered past the default for still brine" {
+  expect refusal(`"start_c"`, `"stirred_w_per_m2_c": 30, "start_c"`)
+    == `line 3: "tank": still_w_per_m2_c (60 if left out) can't be above stirred_w_per_m2_c`
+  expect refusal(`"start_c"`, `"stirred_w_per_m2_c": 30, "still_w_per_m2_c": 30, "start_c"`)
+    == "accepted"
+}
+
 test "damaged input is read or refused, without a panic" (position: u16, new_byte: u8?) {
   var damaged = copy sample_bytes
   index = Int(position) % damaged.size
