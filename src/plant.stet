@@ -33,6 +33,9 @@ pub data TankSpec is Json {
 }
 
 pub fn TankSpec.wall_w_per_m2_c(self, has_power: Bool) -> F64 {
+  // Losing the agitator never helps heat through a can's wall.
+  claim result <= @stirred_w_per_m2_c
+
   if has_power { @stirred_w_per_m2_c } else { @still_w_per_m2_c }
 }
 
