@@ -57,7 +57,7 @@ Copy [examples/harbor.json](examples/harbor.json) and change it. Times are writt
 | Part | Fields |
 |-|-|
 | `start` | When the plan begins. It ends when the last boat leaves. |
-| `tank` | `brine_litres`; `start_c`, the brine now; `setpoint_c`, the thermostat; `water_c` (28) for refills; `air_c` (30); `leak_w_per_c` (30), heat from the air; `agitator_kw` (0.75); `stirred_w_per_m2_c` (120) and `still_w_per_m2_c` (60), heat transfer at a can's wall with the power on and off |
+| `tank` | `brine_litres`; `start_c`, the brine now; `setpoint_c`, the thermostat; `water_c` (28) for refills; `air_c` (30); `leak_w_per_c` (30), heat from the air; `agitator_kw` (0.75); `stirred_w_per_m2_c` (120) and `still_w_per_m2_c` (60), heat transfer at a can's wall with the power on and off. The second can't be the higher. |
 | `compressor` | `cooling_kw`, the heat that it removes, and `electric_kw`, what it draws while running |
 | `hoist` | `harvest_minutes` (10) to lift and empty a frame; `refill_minutes` (10) to fill and lower it; `needs_power` (true) |
 | `store` | `keeps_hours` (12), after which a harvested block is written off as melted |

@@ -31,6 +31,8 @@ pub data TankSpec is Json {
   stirred_w_per_m2_c: WallRating = 120.0,
   still_w_per_m2_c: WallRating = 60.0,
 }
+  where still_w_per_m2_c <= stirred_w_per_m2_c,
+    "still_w_per_m2_c (60 if left out) can't be above stirred_w_per_m2_c"
 
 pub fn TankSpec.wall_w_per_m2_c(self, has_power: Bool) -> F64 {
   // Losing the agitator never helps heat through a can's wall.
