@@ -114,6 +114,12 @@ test "refuses a stirred wall rate that's been lowered past the default for still
     == "accepted"
 }
 
+test "refuses ice that's too thick for its can, in place of calling it solid" {
+  expect refusal(`"ice_mm": 55`, each(`"ice_mm": 76`, `"ice_mm": 110`, `"ice_mm": 550`))
+    == `frame "A" has room for only 75 mm of ice on each wall`
+  expect refusal(`"ice_mm": 55`, `"ice_mm": 75`) == "accepted"
+}
+
 test "damaged input is read or refused, without a panic" (position: u16, new_byte: u8?) {
   var damaged = copy sample_bytes
   index = Int(position) % damaged.size
