@@ -120,6 +120,16 @@ test "refuses ice that's too thick for its can, in place of calling it solid" {
   expect refusal(`"ice_mm": 55`, `"ice_mm": 75`) == "accepted"
 }
 
+test "ice is accepted only if it fits its can, to the nearest millimetre" {
+  (width, length, shell) = (each(1..=8), each(1..=8), each(1..=6))
+  source = sample_with(`"ice_mm": 55`, "\"ice_mm\": {shell}")
+    .replace("150", "{width}")
+    .replace("250", "{length}")
+  var is_accepted = true
+  _ = parse(source) catch _ { is_accepted = false }
+  expect is_accepted == (2 * shell <= width + 1 and 2 * shell <= length + 1)
+}
+
 test "damaged input is read or refused, without a panic" (position: u16, new_byte: u8?) {
   var damaged = copy sample_bytes
   index = Int(position) % damaged.size
