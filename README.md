@@ -62,7 +62,7 @@ Copy [examples/harbor.json](examples/harbor.json) and change it. Times are writt
 | `hoist` | `harvest_minutes` (10) to lift and empty a frame; `refill_minutes` (10) to fill and lower it; `needs_power` (true) |
 | `store` | `keeps_hours` (12), after which a harvested block is written off as melted |
 | `cans` | Each size's `name`, inside `width_mm` and `length_mm`, and `depth_mm` of water |
-| `frames` | Each one's `name`, `can` size, number of `cans`, and what it `holds` now (`"empty"`): `"water"`, `"solid"`, or the thickness on each wall, as in `{ "ice_mm": 40 }` |
+| `frames` | Each one's `name`, `can` size, number of `cans`, and what it `holds` now (`"empty"`): `"water"`, `"solid"`, or the thickness on each wall, as in `{ "ice_mm": 40 }`, up to half the can's narrow side |
 | `stock` | Ice already in the store: `can`, `blocks`, and when it was `harvested` |
 | `power_cuts` | `from` and `to` |
 | `orders` | `boat`, `departs`, `can` and `blocks`. A boat that wants two sizes has two orders. |

@@ -60,7 +60,15 @@ fn CanEntry.to_can(self) -> Can {
 }
 
 fn Entries.to_frame(self, entry: FrameEntry) -> Frame {
-  Frame { name: entry.name, can: @find_can(entry.can), cans: entry.cans, holds: entry.holds }
+  can = @find_can(entry.can)
+  room = min(@cans[can].width_mm, @cans[can].length_mm).ceil_div(2)
+  if entry.holds is :ice_mm(shell) and shell > room {
+    fail Invalid {
+      message: "frame \"{entry.name}\" has room for only {room} mm of ice on each wall",
+    }
+  }
+
+  Frame { name: entry.name, can, cans: entry.cans, holds: entry.holds }
 }
 
 fn Entries.to_stock(self, entry: StockEntry) -> Stock {
