@@ -130,6 +130,10 @@ test "ice is accepted only if it fits its can, to the nearest millimetre" {
   expect is_accepted == (2 * shell <= width + 1 and 2 * shell <= length + 1)
 }
 
+test "a stray space doesn't make a second frame A" {
+  expect refusal(`"name": "B"`, `"name": "A "`) == `two frames are named "A"`
+}
+
 test "damaged input is read or refused, without a panic" (position: u16, new_byte: u8?) {
   var damaged = copy sample_bytes
   index = Int(position) % damaged.size
