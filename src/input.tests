@@ -134,6 +134,36 @@ test "a stray space doesn't make a second frame A" {
   expect refusal(`"name": "B"`, `"name": "A "`) == `two frames are named "A"`
 }
 
+// Each spelling is JSON, and those with the same number look the same in a printed table.
+const spellings: List<(Int, Text)> = [
+  (1, `"R 1"`),
+  (1, `" R 1 "`),
+  (1, `"R  1"`),
+  (1, `"R\u00a01"`),
+  (1, `"R 1\u200b"`),
+  (1, `"\u200eR 1"`),
+  (2, `"R1"`),
+  (3, `"r1"`),
+  (4, `"\u00e9"`),
+  (4, `"e\u0301"`),
+  (5, `"e"`),
+  (6, `"ɛ"`),
+  (7, `"X\u0001"`),
+  (7, `"X\u0002"`),
+]
+
+test "two frames, or two cans, are refused just when their names look the same" {
+  (first, second) = (each(spellings), each(spellings))
+  (one, other) = each((`"A"`, `"B"`), (`"25kg"`, `"48kg"`))
+  var is_accepted = true
+  _ = parse(every_field.replace(one, first.1).replace(other, second.1)) catch e {
+    expect e.message.contains(" are named ")
+    is_accepted = false
+  }
+
+  expect is_accepted == (first.0 != second.0)
+}
+
 test "damaged input is read or refused, without a panic" (position: u16, new_byte: u8?) {
   var damaged = copy sample_bytes
   index = Int(position) % damaged.size
