@@ -1,6 +1,7 @@
 // Reads the file that the ice house fills in, and checks that its parts agree.
 import json { Json }
 import scan
+import unicode
 import ./can { Can, Millimetres }
 import ./clock { Span, Time }
 import ./plant {
@@ -39,9 +40,21 @@ fn decode(source: [u8]) -> Entries {
   }
 }
 
+// The part of a name by which a reader can tell it from another in the printed plan.
+fn appearance(name: Str) -> Text {
+  var visible = ""
+  for char in name.chars {
+    if not char.is_unsafe_to_print() and not unicode.is_default_ignorable(char) {
+      visible.push_char(char)
+    }
+  }
+
+  unicode.nfc(unicode.words(visible).join(" "))
+}
+
 fn check_distinct(things: Str, names: [Text]) {
   var seen = Set<Text>()
-  for name in names {
+  for name in names.map(name => appearance(name)) {
     if seen.has(name) {
       fail Invalid { message: "two {things} are named \"{name}\"" }
     }
