@@ -134,6 +134,16 @@ test "a stray space doesn't make a second frame A" {
   expect refusal(`"name": "B"`, `"name": "A "`) == `two frames are named "A"`
 }
 
+test "refuses a mistyped year" {
+  year = each(2028, 3027)
+  expect refusal("2027-01-09", "{year}-01-09")
+    == "\"Nyame Bekyere\" departs at {year}-01-09 05:00, over 180 days after 2027-01-08 17:00"
+  expect refusal(`2027-01-08 0`, `2026-01-08 0`)
+    == `"Adom Wo Wim" departs at 2027-01-08 17:00, over 180 days after 2026-01-08 09:00`
+  expect refusal("2027-01-09 05:00", "2027-07-07 17:00") == "accepted"
+  expect refusal("2027-01-09 05:00", "2027-07-07 17:01") != "accepted"
+}
+
 // Each spelling is JSON, and those with the same number look the same in a printed table.
 const spellings: List<(Int, Text)> = [
   (1, `"R 1"`),
