@@ -120,6 +120,14 @@ fn Entries.sorted_orders(self) -> List<Order> {
 pub fn parse(source: [u8]) -> Plant {
   claim if succeeds { result.is_in_time_order() }
 
+  // No one date can stretch a plan by a year.
+  claim if succeeds {
+    every id, order in result.orders {
+      previous = if id == 0 { result.start } else { result.orders[id - 1].departs }
+      order.departs - previous <= 180 * 24 * 60
+    }
+  }
+
   entries = decode(source)
   check_distinct("cans", entries.cans.map(entry => "{entry.name}"))
   check_distinct("frames", entries.frames.map(entry => "{entry.name}"))
