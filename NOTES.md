@@ -30,6 +30,7 @@
 - If the brine rises above 0 °C, ice in the cans thaws, and has to freeze again before it's harvested.
 - The input is refused if it has an unknown field, a number far outside any real plant's range, two
   cans or frames of one name, a boat that leaves before the start, or stock harvested after it.
+- A wait of over 180 days for the first boat, or between two boats, is refused as a mistyped date.
 - Names that differ only in stray spaces or unprintable characters count as one name when frames or
   cans are checked for repeats. Capitals count.
 - The same input always gives the same plan. A longer or larger plan is searched less thoroughly.

@@ -1,7 +1,7 @@
 // Times on the harbor's clock, to the minute. Ghana's clocks never change.
 import time
 
-const minutes_per_day = 24 * 60
+pub const minutes_per_day = 24 * 60
 
 // Minutes since the start of 1970.
 pub type Minute = Int

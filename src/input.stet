@@ -3,11 +3,14 @@ import json { Json }
 import scan
 import unicode
 import ./can { Can, Millimetres }
-import ./clock { Span, Time }
+import ./clock { Minute, Span, Time, date_and_time, minutes_per_day }
 import ./plant {
   Blocks, CanId, CompressorSpec, Contents, Frame, HoistSpec, Order, Plant, Stock, StoreSpec,
   TankSpec, are_boats_in_order, is_stock_in_order,
 }
+
+// A longer wait for the next boat is taken for a mistyped year.
+const max_idle_days = 180
 
 pub data Invalid { message: Text }
 
@@ -117,6 +120,18 @@ fn Entries.sorted_orders(self) -> List<Order> {
   @orders.map(entry => @to_order(entry)).sorted_by(order => order.departs)
 }
 
+fn check_waits(orders: [Order], start: Minute) {
+  for id, order in orders {
+    previous = if id == 0 { start } else { orders[id - 1].departs }
+    if order.departs - previous > max_idle_days * minutes_per_day {
+      departure = "\"{order.boat}\" departs at {date_and_time(order.departs)}"
+      fail Invalid {
+        message: "{departure}, over {max_idle_days} days after {date_and_time(previous)}",
+      }
+    }
+  }
+}
+
 pub fn parse(source: [u8]) -> Plant {
   claim if succeeds { result.is_in_time_order() }
 
@@ -131,6 +146,8 @@ pub fn parse(source: [u8]) -> Plant {
   entries = decode(source)
   check_distinct("cans", entries.cans.map(entry => "{entry.name}"))
   check_distinct("frames", entries.frames.map(entry => "{entry.name}"))
+  orders = entries.sorted_orders()
+  check_waits(orders, entries.start.minute)
   Plant {
     start: entries.start.minute,
     tank: entries.tank,
@@ -141,6 +158,6 @@ pub fn parse(source: [u8]) -> Plant {
     frames: entries.frames.map(entry => entries.to_frame(entry)),
     stock: entries.sorted_stock(),
     power_cuts: entries.power_cuts.map(cut => Span { start: cut.from.minute, end: cut.to.minute }),
-    orders: entries.sorted_orders(),
+    orders,
   }
 }
