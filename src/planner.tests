@@ -1,4 +1,5 @@
 import ./audit
+import ./can { Can }
 import ./input
 import ./samples { Sketch, plant_with }
 
@@ -32,6 +33,12 @@ test "when the hoist has time for one frame, it goes to the most ice by weight" 
   made.frames[0].cans = 20
   made.orders[0].can = 1
   expect compare(made)[0].house.sales.map(sale => sale.short) == [20, 0]
+}
+
+test "a shortfall counts however little it weighs" {
+  var made = plant_with([:solid], [(1, 10)])
+  made.cans[0] = Can { name: "chip", width_mm: 3, length_mm: 3, depth_mm: 3 }
+  expect compare(made).all(plan => plan.house.blocks_short() == 0)
 }
 
 test "plans with no frames, or no orders" {
