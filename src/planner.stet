@@ -154,11 +154,22 @@ fn best_plan(plant: Plant, order: HarvestOrder, trials: Int) -> Plan {
   Plan { order, house: trim(plant, repair(plant, search.best, trials), trials) }
 }
 
+// The weight of ice that was ordered and not loaded.
+spec fn milligrams_missed(house: House) -> Int {
+  house.sales.sum(sale => sale.short * (house.plant.cans.get(sale.can)?.milligrams() else 0))
+}
+
 // Returns a plan for each harvest order, best first.
 pub fn compare(plant: Plant, effort: Int = default_effort) -> List<Plan> {
   proved require plant.is_in_time_order()
 
   claim every plan in result { plan.house.has_finished(plant) }
+  claim result.size == HarvestOrder.all.size
+
+  // No plan that was found serves the boats better than the first.
+  claim every plan in result {
+    milligrams_missed(result[0].house) <= milligrams_missed(plan.house)
+  }
 
   trials = effort / ((plant.end() - plant.start + 1) * (plant.frames.size + 1))
   var plans = parallel.map(HarvestOrder.all, order => best_plan(plant, order, trials))
