@@ -330,6 +330,8 @@ pub fn House.finish(edit self) {
 
 pub fn House.blocks_short(self) -> Int { @sales.sum(sale => sale.short) }
 
-pub fn House.kg_short(self) -> F64 {
-  @sales.sum(sale => F64(sale.short) * @plant.cans[sale.can].kg())
+pub fn House.milligrams_short(self) -> i128 {
+  @sales.sum(sale => i128(sale.short) * i128(@plant.cans[sale.can].milligrams()))
 }
+
+pub fn House.kg_short(self) -> F64 { F64(@milligrams_short()) / 1e6 }

@@ -17,20 +17,19 @@ pub type Plan { pub readonly order: HarvestOrder, pub readonly house: House }
   // Only a finished plan can be printed, so no boat's shortfall is left out.
   claim @house.sales.size == @house.plant.orders.size
 
-// Rounded, so that the order in which floats are added can't break a tie.
-fn grams_short(house: House) -> F64 { (house.kg_short() * 1000.0).round() }
-
 // Lower is better: the weight of ice that boats go without, then electricity, then hoist work.
-fn cost(house: House) -> (F64, F64, Int) {
-  tenths_of_kwh = (house.tank.kwh() * 10.0).round()
-  (grams_short(house), tenths_of_kwh, house.jobs.size)
+fn cost(house: House) -> (i128, Int, Int) {
+  claim result.0 == milligrams_missed(house)
+
+  tenths_of_kwh = (house.tank.kwh() * 10.0).round().to_int() else panic("the kWh are finite")
+  (house.milligrams_short(), tenths_of_kwh, house.jobs.size)
 }
 
 type Goal = least_shortfall | least_cost
 
 fn Goal.prefers(self, candidate: House, best: House) -> Bool {
   match self {
-    :least_shortfall => grams_short(candidate) < grams_short(best)
+    :least_shortfall => candidate.milligrams_short() < best.milligrams_short()
     :least_cost => cost(candidate) < cost(best)
   }
 }
@@ -112,8 +111,8 @@ fn repair(plant: Plant, take best: House, trials: Int) -> House {
     var timetable = Timetable(current)
     timetable.change_at_random(current, edit rng)
     candidate = timetable.run(plant)
-    if grams_short(candidate) > grams_short(best) { continue }
-    if grams_short(candidate) < grams_short(best) { best = candidate }
+    if candidate.milligrams_short() > best.milligrams_short() { continue }
+    if candidate.milligrams_short() < best.milligrams_short() { best = candidate }
     current = candidate
   }
 
@@ -159,6 +158,17 @@ spec fn milligrams_missed(house: House) -> Int {
   house.sales.sum(sale => sale.short * (house.plant.cans.get(sale.can)?.milligrams() else 0))
 }
 
+fn rank(edit plans: List<Plan>) {
+  claim is_permutation(plans, old plans)
+  claim every plan in plans {
+    milligrams_missed(plans[0].house) <= milligrams_missed(plan.house)
+  }
+
+  plans.sort_by(plan => cost(plan.house))
+  prove every plan in plans { cost(plans[0].house) <= cost(plan.house) }
+  prove every plan in plans { cost(plans[0].house).0 <= cost(plan.house).0 }
+}
+
 // Returns a plan for each harvest order, best first.
 pub fn compare(plant: Plant, effort: Int = default_effort) -> List<Plan> {
   proved require plant.is_in_time_order()
@@ -173,6 +183,6 @@ pub fn compare(plant: Plant, effort: Int = default_effort) -> List<Plan> {
 
   trials = effort / ((plant.end() - plant.start + 1) * (plant.frames.size + 1))
   var plans = parallel.map(HarvestOrder.all, order => best_plan(plant, order, trials))
-  plans.sort_by(plan => cost(plan.house))
+  rank(edit plans)
   plans
 }

@@ -45,7 +45,7 @@ test "plans with no frames, or no orders" {
   no_frames = plant_with([], [(5, 3)])
   expect compare(no_frames).all(plan => plan.house.blocks_short() == 3)
   no_orders = plant_with([:solid, :empty])
-  expect compare(no_orders).all(plan => cost(plan.house) == (0.0, 0.0, 0))
+  expect compare(no_orders).all(plan => cost(plan.house) == (0, 0, 0))
 }
 
 test "repair delays the one refill that makes a boat short" {
