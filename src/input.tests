@@ -90,7 +90,8 @@ test "refuses values that no plant could have" {
 }
 
 test "refuses a misspelled field in place of using its default" {
-  expect refusal("power_cuts", "powercuts").contains("powercuts")
+  expect refusal("power_cuts", "powercuts")
+    == "line 12: powercuts isn't allowed here. Did you mean power_cuts?"
 }
 
 test "refuses parts that disagree" {
