@@ -179,5 +179,7 @@ test "damaged input is read or refused, without a panic" (position: u16, new_byt
   var damaged = copy sample_bytes
   index = Int(position) % damaged.size
   if new_byte is some(byte) { damaged[index] = byte } else { damaged.truncate(index) }
-  _ = parse(damaged) catch e { expect not e.message.is_blank() }
+  _ = parse(damaged) catch e {
+    expect not e.message.is_blank() and e.message.count("line ") <= 1
+  }
 }
