@@ -38,8 +38,12 @@ data Entries is Json {
 fn decode(source: [u8]) -> Entries {
   text = source.utf8() else fail Invalid { message: "the input isn't UTF-8 text" }
   json.decode_strict<Entries>(text) catch e {
-    offset = e.offset else fail Invalid { message: "{e}" }
-    fail Invalid { message: "line {scan.position(text, offset).line}: {e}" }
+    message: Text = "{e}"
+    offset = e.offset else fail Invalid { message }
+
+    // Some of the library's messages give the line already.
+    line = "line {scan.position(text, offset).line}"
+    fail Invalid { message: if message.contains(line) { message } else { "{line}: {message}" } }
   }
 }
 
