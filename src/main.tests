@@ -60,6 +60,14 @@ test "a boat's name can't add lines or control codes to the plan" with scenarios
   })
 }
 
+test "brine that's just below zero is printed as 0.0" with scenarios {
+  with_tool(() => {
+    source = small.replace(`3000, "start_c": -10`, `1e9, "start_c": -0.01`)
+    shown = run_command("--order keep-full", input: source).stdout
+    expect shown.contains("peaks at 0.0 °C and ends at 0.0 °C") and not shown.contains("-0.0")
+  })
+}
+
 test "bad input gets a message, exit code 2 and no plan" with scenarios {
   with_tool(() => {
     expect run_command("x")
