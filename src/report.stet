@@ -19,6 +19,9 @@ fn section(title: Str, take headings: Row, text_columns: Int, take rows: List<Ro
   "{title}\n{unicode.format_table(rows, alignments)}"
 }
 
+// Rounding first keeps -0.01 from being printed as -0.0.
+fn degrees(celsius: F64) -> Text { celsius.round_to(1).to_fixed(1) }
+
 fn summary(plan: Plan) -> Text {
   house = plan.house
   verdict = if house.blocks_short() == 0 {
@@ -59,7 +62,7 @@ fn hoist_schedule(house: House) -> Text {
       if job.task is :refill { "refill" } else { "harvest" },
       frame.name,
       "{frame.cans} x {house.plant.cans[frame.can].name}",
-      job.brine_c.to_fixed(1),
+      degrees(job.brine_c),
     ])
   }
 
@@ -101,7 +104,7 @@ fn books(house: House) -> Text {
 fn electricity(house: House) -> Text {
   tank = house.tank
   (compressor, agitator) = (tank.compressor_kwh().to_fixed(1), tank.agitator_kwh().to_fixed(1))
-  (warmest, last) = (tank.warmest_brine_c.to_fixed(1), tank.brine_c.to_fixed(1))
+  (warmest, last) = (degrees(tank.warmest_brine_c), degrees(tank.brine_c))
   """
     ELECTRICITY
     {tank.kwh().to_fixed(1)} kWh: {compressor} for the compressor and {agitator} for the agitator.
