@@ -74,6 +74,8 @@ pub type House {
   claim every method { identical(@plant, old @plant) }
   // No job gets into the schedule without the claims on `harvest` or `refill`.
   claim every method except [harvest, refill, move] { identical(@jobs, old @jobs) }
+  // No frame enters or leaves the brine without a job.
+  claim every method except [harvest, refill, move] { @tank.has_same_frames_as(old @tank) }
   // A harvest takes every can on the frame, and none of them has a liquid core.
   claim every job in @jobs {
     if job.task is :harvest(harvest) {
@@ -270,12 +272,16 @@ pub fn House.can_move(self, frame: FrameId) -> Bool {
   @can_harvest(frame) or @can_refill(frame)
 }
 
-// The schedule has gained one job, on this frame, which took all the time since `earlier`.
+// The schedule has gained one job, which took all the time since `earlier` and moved no frame but
+// this one.
 pub spec fn House.has_done_one_job_since(self, earlier: House, frame: FrameId) -> Bool {
   @jobs.last() is some(job)
     and identical(@jobs, earlier.jobs + [job])
     and job.frame == frame
     and job.span == Span { start: earlier.now, end: @now }
+    and every other in 0..min(@tank.heats.size, earlier.tank.heats.size) {
+      other == frame or (@tank.heats[other] is none) == (earlier.tank.heats[other] is none)
+    }
 }
 
 // The frame leaves the brine as the job begins, and its blocks reach the store as the job ends.
@@ -284,6 +290,7 @@ pub fn House.harvest(edit self, frame: FrameId) {
 
   // The job begins now, and records the heat that the frame has in the tank now.
   claim @has_done_one_job_since(old self, frame)
+  claim @now == old @now + @plant.hoist.harvest_minutes
   claim @jobs[@jobs.size - 1].task is :harvest(lifted) and (old @tank.heats)[frame] == lifted.heat
 
   // No ice stays behind to be harvested twice.
@@ -303,6 +310,7 @@ pub fn House.refill(edit self, frame: FrameId) {
   proved require @may_refill(frame)
 
   claim @has_done_one_job_since(old self, frame)
+  claim @now == old @now + @plant.hoist.refill_minutes
   claim @jobs[@jobs.size - 1].task is :refill and @tank.is_freshly_filled(frame)
 
   span = Span { start: @now, end: @now + @plant.hoist.refill_minutes }
@@ -315,6 +323,8 @@ pub fn House.refill(edit self, frame: FrameId) {
 // Does whichever job the frame is ready for.
 pub fn House.move(edit self, frame: FrameId) {
   proved require @may_move(frame)
+
+  claim @has_done_one_job_since(old self, frame)
 
   if @tank.is_empty(frame) { @refill(frame) } else { @harvest(frame) }
 }
