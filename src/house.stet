@@ -338,7 +338,12 @@ pub fn House.finish(edit self) {
   for edit shelf in @shelves { shelf.write_off_melted(@now) }
 }
 
-pub fn House.blocks_short(self) -> Int { @sales.sum(sale => sale.short) }
+pub fn House.blocks_short(self) -> Int {
+  // The verdict and the exit code rest on this.
+  claim (result == 0) == every id, sale in @sales { sale.blocks == @plant.orders[id].blocks }
+
+  @sales.sum(sale => sale.short)
+}
 
 pub fn House.milligrams_short(self) -> i128 {
   @sales.sum(sale => i128(sale.short) * i128(@plant.cans[sale.can].milligrams()))
