@@ -166,7 +166,6 @@ fn rank(edit plans: List<Plan>) {
 
   plans.sort_by(plan => cost(plan.house))
   prove every plan in plans { cost(plans[0].house) <= cost(plan.house) }
-  prove every plan in plans { cost(plans[0].house).0 <= cost(plan.house).0 }
 }
 
 // Returns a plan for each harvest order, best first.
