@@ -6,6 +6,13 @@
   ice house enters. Until then it sells as a whole block.
 - **Who gets scarce ice?** Taken as the boat that leaves first, even if it gets only part of its order.
 - **Should the tank be left full for orders that haven't come in yet?** Taken as no.
+- **Should a harvest wait for a margin after the model says solid?** Taken as no, so ice that's any
+  slower than the model can be lifted with a liquid core. The file could give a margin in minutes.
+- **How far ahead does the ice house plan?** Taken as a few days. Over a month, the search often shows
+  a shortfall that another schedule avoids. It could search longer, or a few days at a time.
+- **Can a real plan wait over 180 days for a boat?** Taken as no, to catch a mistyped year.
+- **Is a power cut that's wholly outside the plan a mistake?** Taken as no, so that a file can be
+  reused. A cut with the wrong date is therefore ignored. It could be refused, or get a warning.
 
 ## Rules that must always hold
 1. A block with a liquid core never fills an order.

@@ -87,7 +87,8 @@ then the least electricity, then the fewest hoist jobs. It's the best found, and
 Heat leaves through a can's four sides, across the growing shell of ice. The compressor's capacity is
 the same at any brine temperature, and the hoist's own electricity isn't counted. **The model hasn't
 been compared with a real plant, and a plan has no spare time built in.** Time one batch, and lower
-`stirred_w_per_m2_c` or `cooling_kw` if your ice is slower than planned.
+`stirred_w_per_m2_c` or `cooling_kw` if your ice is slower than planned. Lower `still_w_per_m2_c`
+along with the stirred rate, and give both the same value if the tank has no agitator.
 
 ### What's proved
 
@@ -101,7 +102,8 @@ are those of the rules in [NOTES.md](NOTES.md).
    starts out solid only if it's entered so, or its shells meet.
    How much heat a can of water holds, and how fast it freezes, is only tested.
 2. **Whole frames.** A harvest takes every can on its frame, and leaves the frame empty.
-3. **One hoist.** Jobs never overlap, and an electric hoist's jobs never overlap a power cut.
+3. **One hoist.** Jobs never overlap, and an electric hoist's jobs never overlap a power cut. A job
+   takes its full time, and a frame goes from empty to full, or back, only by a job of its own.
 4. **The books.** For each size, blocks harvested equal blocks sold, stored and melted.
 5. **No false promise.** Every order has a sale, made in the minute that its boat leaves, whose blocks
    loaded and short add up to the order. The boats that leave in any stretch of time load no more
@@ -115,6 +117,9 @@ are those of the rules in [NOTES.md](NOTES.md).
    loses only what that formula passes to the brine.
    The claim restates the formula, so that it neither makes nor loses heat is only tested.
 
+Of the five plans, none is short of less ice by weight than the one that's ranked first. A plan's
+shortfall is zero just when every order is filled.
+
 ### What's only tested
 
 - **Reading and printing.** Tests check that each field reaches the plant, and that boats which leave
@@ -123,6 +128,7 @@ are those of the rules in [NOTES.md](NOTES.md).
   compares every row.
 - **The physics.** Freezing times are compared with Plank's equation and a second simulation. Other
   tests count every joule, check that heat flows only from warm to cold, and check the kWh.
-- **The search,** and the ranking of its plans.
+- **The search,** and the rest of the ranking. A shortfall doesn't show that no schedule could fill
+  the orders, least of all in a plan of several weeks.
 - **That the program always finishes without a crash.** It's proved that the planner never asks for a
   job that breaks a rule, but indexes and arithmetic may be checked at run time.
