@@ -1,30 +1,28 @@
 # Notes
 
 ## Open questions
-- **Does the hoist work in a power cut?** Taken as no, unless the file says that it's hand-worked.
-- **When has a stored block melted?** Taken as a fixed number of hours after its harvest, which the
-  ice house enters. Until then it sells as a whole block.
-- **Who gets scarce ice?** Taken as the boat that leaves first, even if it gets only part of its order.
-- **Should the tank be left full for orders that haven't come in yet?** Taken as no.
-- **Should a harvest wait for a margin after the model says solid?** Taken as no, so ice that's any
-  slower than the model can be lifted with a liquid core. The file could give a margin in minutes.
-- **How far ahead does the ice house plan?** Taken as a few days. Over a month, the search often shows
-  a shortfall that another schedule avoids. It could search longer, or a few days at a time.
-- **Can a real plan wait over 180 days for a boat?** Taken as no, to catch a mistyped year.
-- **Is a power cut that's wholly outside the plan a mistake?** Taken as no, so that a file can be
-  reused. A cut with the wrong date is therefore ignored. It could be refused, or get a warning.
+None.
 
 ## Rules that must always hold
-1. A block with a liquid core never fills an order.
+1. A block with a liquid core never fills an order. With a bad day, no printed harvest has a liquid
+   core, or less than its spare time, on either day.
 2. The cans on a frame are lifted together.
-3. The hoist moves one frame at a time, and an electric hoist never works in a power cut.
+3. The hoist moves one frame at a time, and an electric hoist never works in a power cut on either
+   day.
 4. Blocks harvested always equal blocks sold, stored and written off as melted.
 5. No boat is promised ice that won't be in the store when it leaves, and every block that it
    doesn't get is shown as a shortfall.
 6. Cold is never free: the heat of every refill goes into the brine, and the compressor takes out no
    more than its capacity, and nothing in a power cut.
+7. Without a `bad_day`, planning for one changes no answer and takes no time.
 
 ## Other rules
+- The hoist stops in a power cut, unless the file says that it's hand-worked.
+- A stored block sells as a whole one for a fixed number of hours after its harvest, and then has melted.
+- Ice in the store goes to the boat that leaves first, even if it gets only part of its order. That's
+  so only of ice in the store: a solid frame may be kept in the tank for a later boat.
+- The tank isn't left full for orders that haven't come in yet.
+- A power cut that's outside the plan is ignored, with no warning, so its date needs checking.
 - Boats that leave in the same minute load in the order that the file lists them, oldest blocks first.
 - One size of block never stands in for another.
 - A harvest that ends in a boat's minute of departure is in time, and a block still sells in the last
@@ -40,4 +38,19 @@
 - A wait of over 180 days for the first boat, or between two boats, is refused as a mistyped date.
 - Names that differ only in stray spaces or unprintable characters count as one name when frames or
   cans are checked for repeats. Capitals count.
-- The same input always gives the same plan. A longer or larger plan is searched less thoroughly.
+- The same input always gives the same plan. A longer or larger plan is searched less thoroughly,
+  since the ice house plans a few days ahead.
+
+With a `bad_day`:
+- The same jobs are done in the same minutes on both days. Each day lasts the whole plan, and they
+  differ only in the power cuts, the heat that the compressor removes and the water's temperature.
+- Every cut is stretched on the bad day, except one that has ended by the start. So a cut that begins
+  after the last boat leaves does count, if its early start falls inside the plan.
+- A harvest starts only when its frame has been solid, without a break, for `spare_minutes` on each
+  day. The count is 0 in the first solid minute, and thawing restarts it. A frame that has been solid
+  ever since the start needn't wait on that day.
+- A boat goes short rather than get ice that breaks these rules, under all five harvest orders.
+  `keep-full` harvests as soon as they allow.
+- The ranking, the exit code and all but the last two sections are those of the expected day.
+- The input is refused if the bad day's `cooling_kw` is above the compressor's, its `water_c` is below
+  the tank's, or its minutes aren't whole numbers from 0 to 1440. As elsewhere, `null` is refused.
