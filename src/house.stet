@@ -71,6 +71,7 @@ pub type House {
   pub readonly sales: List<Sale> = [],  // One for each order whose boat has left.
 }
   claim identical(@tank.plant, @plant) and @shelves.size == @plant.cans.size
+  claim identical(@tank.day, @plant.expected_day())
   claim every method { identical(@plant, old @plant) }
   // No job gets into the schedule without the claims on `harvest` or `refill`.
   claim every method except [harvest, refill, move] { identical(@jobs, old @jobs) }
@@ -183,7 +184,7 @@ pub fn House.new(plant: Plant) -> House {
     shelves[stock.can].add(fresh_lot(plant, stock.blocks, stock.harvested))
   }
 
-  House { plant, now: plant.start, tank: Tank(plant), shelves }
+  House { plant, now: plant.start, tank: Tank(plant, plant.expected_day()), shelves }
 }
 
 fn House.load_next_boat(edit self) {

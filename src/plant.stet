@@ -66,6 +66,9 @@ pub data Stock { can: CanId, blocks: Blocks, harvested: Minute }
 
 pub data Order { boat: Text, departs: Minute, can: CanId, blocks: Blocks }
 
+// What can differ between the day that's expected and a bad one. Each lasts the whole plan.
+pub data Day { compressor: CompressorSpec, water_c: WaterCelsius }
+
 pub data Plant {
   start: Minute,
   tank: TankSpec,
@@ -99,6 +102,12 @@ pub spec fn Plant.is_in_time_order(self) -> Bool {
 
 // The plan ends when the last boat leaves.
 pub fn Plant.end(self) -> Minute { @orders.last()?.departs else @start }
+
+pub fn Plant.expected_day(self) -> Day {
+  claim identical(result.compressor, @compressor) and identical(result.water_c, @tank.water_c)
+
+  Day { compressor: @compressor, water_c: @tank.water_c }
+}
 
 pub fn Plant.has_power(self, during: Span) -> Bool {
   not @power_cuts.any(cut => cut.overlaps(during))

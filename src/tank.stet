@@ -1,7 +1,7 @@
 // The brine tank, through which every frame affects the others.
 import ./can { Can, Joules, is_solid, seconds_per_minute }
 import ./compressor { Cooling, joules_per_kw_minute }
-import ./plant { Contents, FrameId, Plant }
+import ./plant { Contents, Day, FrameId, Plant }
 
 // For a salt brine of about 20%.
 const brine_j_per_litre_c = 3900.0
@@ -11,6 +11,7 @@ const exact_minutes = 1 << 40
 
 pub type Tank {
   pub readonly plant: read Plant,
+  pub readonly day: Day,
   // For each frame, the heat of one of its cans, or none while the frame is empty and out of the
   // brine. A frame's cans are filled together, so they stay alike.
   pub readonly heats: List<Joules?>,
@@ -24,6 +25,7 @@ pub type Tank {
   conductances: List<F64>,
 }
   claim @heats.size == @plant.frames.size
+  claim every method { identical(@day, old @day) }
   // The compressor never runs for longer than the power has been on.
   claim @powered_minutes == @power_history.count(had_power => had_power)
   claim if @powered_minutes <= exact_minutes { 0.0 <= @compressor_minutes <= F64(@powered_minutes) }
@@ -51,8 +53,8 @@ spec fn starts_solid(size: Can, contents: Contents) -> Bool {
   }
 }
 
-pub fn Tank.new(plant: Plant) -> Tank {
-  claim result.brine_c == plant.tank.start_c
+pub fn Tank.new(plant: Plant, day: Day) -> Tank {
+  claim identical(result.day, day) and result.brine_c == plant.tank.start_c
 
   // A frame begins empty, or solid, only if the plant says so, and never colder than 0 °C.
   claim every id, frame in plant.frames { (result.heats[id] is none) == (frame.holds is :empty) }
@@ -64,8 +66,9 @@ pub fn Tank.new(plant: Plant) -> Tank {
 
   Tank {
     plant,
+    day,
     heats: plant.frames.map(
-      frame => starting_heat(plant.cans[frame.can], frame.holds, plant.tank.water_c)
+      frame => starting_heat(plant.cans[frame.can], frame.holds, day.water_c)
     ),
     brine_c: plant.tank.start_c,
     warmest_brine_c: plant.tank.start_c,
@@ -99,7 +102,7 @@ pub spec fn Tank.is_freshly_filled(self, frame: FrameId) -> Bool {
   frame < @heats.size
     and @heats[frame] is some(heat)
     and @plant.cans.get(@plant.frames[frame].can) is some(size)
-    and heat == size.heat_when_filled(@plant.tank.water_c)
+    and heat == size.heat_when_filled(@day.water_c)
     and heat > 0.0
 }
 
@@ -108,7 +111,7 @@ pub fn Tank.lower_filled(edit self, frame: FrameId) {
   claim identical(self, Tank { ..old self, heats: @heats })
   claim identical(@heats, (old @heats).with_item_at(frame, @heats[frame]))
 
-  @heats[frame] = @plant.cans[@plant.frames[frame].can].heat_when_filled(@plant.tank.water_c)
+  @heats[frame] = @plant.cans[@plant.frames[frame].can].heat_when_filled(@day.water_c)
 }
 
 pub spec fn Tank.has_same_frames_as(self, other: Tank) -> Bool {
@@ -229,7 +232,7 @@ pub fn Tank.run_minute(edit self, has_power: Bool) {
   // Cold is never free. That the flows balance, to within rounding, is only tested.
   claim @has_cooled_from(old @heats, @plant.tank.wall_w_per_m2_c(has_power))
   claim any cooling: Cooling {
-    cooling.is_possible(@plant.compressor, has_power)
+    cooling.is_possible(@day.compressor, has_power)
       and @has_mixed_from(old self, has_power, cooling)
   }
 
@@ -239,7 +242,7 @@ pub fn Tank.run_minute(edit self, has_power: Bool) {
   stirring = if has_power { tank.agitator_kw * joules_per_kw_minute } else { 0.0 }
   joules = mixed.joules + stirring
   excess = joules - mixed.weight * tank.setpoint_c
-  cooling = compressor.run_minute(@plant.compressor, has_power, excess)
+  cooling = compressor.run_minute(@day.compressor, has_power, excess)
   prove if @powered_minutes <= exact_minutes {
     0.0 <= @compressor_minutes + cooling.minutes <= F64(@powered_minutes + 1)
   } by {
@@ -254,9 +257,7 @@ pub fn Tank.run_minute(edit self, has_power: Bool) {
   @cool_cans(proof_only(wall))
 }
 
-pub fn Tank.compressor_kwh(self) -> F64 {
-  @compressor_minutes / 60.0 * @plant.compressor.electric_kw
-}
+pub fn Tank.compressor_kwh(self) -> F64 { @compressor_minutes / 60.0 * @day.compressor.electric_kw }
 
 pub fn Tank.agitator_kwh(self) -> F64 { F64(@powered_minutes) / 60.0 * @plant.tank.agitator_kw }
 

@@ -1,7 +1,7 @@
 import ./samples { Sketch, plant_with }
 
 fn minutes_until_first_is_solid(plant: Plant) -> Int {
-  var tank = Tank(plant), minutes = 0
+  var tank = Tank(plant, plant.expected_day()), minutes = 0
   while not tank.is_solid(0) {
     tank.run_minute(true)
     minutes += 1
@@ -30,7 +30,7 @@ test "a can's wall passes heat at the plant's own rate, with the power on and of
   made.tank.stirred_w_per_m2_c = 200.0
   made.tank.still_w_per_m2_c = 35.0
   made.tank.water_c = 19.0
-  var tank = Tank(made)
+  var tank = Tank(made, made.expected_day())
   tank.run_minute(has_power)
 
   // There's no ice yet, and the four sides are 0.8 m around and 0.667 m deep.
@@ -40,7 +40,7 @@ test "a can's wall passes heat at the plant's own rate, with the power on and of
 
 test "an idle tank pays only for its leak and its agitator" {
   idle = plant_with([])
-  var tank = Tank(idle)
+  var tank = Tank(idle, idle.expected_day())
   for _ in 0..600 { tank.run_minute(true) }
 
   // 30 W for each of 42 degrees, plus 0.75 kW, is 2.01 kW of heat, at 2 kW of cold for each kW.
@@ -50,7 +50,7 @@ test "an idle tank pays only for its leak and its agitator" {
 
 test "a long power cut uses no electricity, and thaws solid blocks" {
   dark = plant_with([:solid])
-  var tank = Tank(dark)
+  var tank = Tank(dark, dark.expected_day())
   for _ in 0..48 * 60 { tank.run_minute(false) }
   expect tank.kwh() == 0.0 and tank.brine_c > 0.0 and not tank.is_solid(0)
 }
@@ -69,7 +69,7 @@ test "every joule is accounted for, and the compressor stays within its capacity
   power_by_hour: [Bool; 8],
 ) {
   made = sketch.to_plant()
-  var tank = Tank(made)
+  var tank = Tank(made, made.expected_day())
   for minute in 0..8 * 60 {
     has_power = power_by_hour[minute / 60]
     (joules_before, ran_before) = (tank.total_joules(), tank.compressor_minutes)
@@ -91,7 +91,7 @@ test "a refill's heat ends up in the brine, when it has nowhere else to go" {
   sealed.tank.brine_litres = 10_000.0
   sealed.tank.water_c = each(0.0, 19.0, 60.0)
   sealed.frames[0].can = 1
-  var tank = Tank(sealed)
+  var tank = Tank(sealed, sealed.expected_day())
   for _ in 0..3 {
     before_c = tank.brine_c
     tank.lower_filled(0)
@@ -103,4 +103,20 @@ test "a refill's heat ends up in the brine, when it has nowhere else to go" {
     expect ((tank.brine_c - before_c) * 10_000.0 * 3900.0 - given).abs() < 1.0
     _ = tank.lift(0)
   }
+}
+
+test "a tank runs as it would in a plant that had its day's water and compressor" {
+  made = plant_with([:water, :empty])
+  var other = copy made
+  other.tank.water_c = 35.0
+  other.compressor.cooling_kw = 4.0
+  var tank = Tank(made, other.expected_day()), twin = Tank(other, other.expected_day())
+  tank.lower_filled(1)
+  twin.lower_filled(1)
+  for _ in 0..60 {
+    tank.run_minute(true)
+    twin.run_minute(true)
+  }
+
+  expect tank.heats == twin.heats and tank.brine_c == twin.brine_c and tank.kwh() == twin.kwh()
 }
