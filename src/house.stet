@@ -9,7 +9,7 @@ import ./shelf { Lot, Shelf, unmelted }
 import ./tank { Tank }
 
 // What came out of a frame. `heat` is that of each block.
-pub data Harvest { can: CanId, blocks: Size, heat: Joules }
+pub data Harvest { can: CanId, blocks: Size, heat: Joules, bad_day_heat: Joules? }
 
 pub type Task = harvest(Harvest) | refill
 
@@ -66,12 +66,17 @@ pub type House {
   pub readonly plant: read Plant,
   pub readonly now: Minute,
   pub readonly tank: Tank,
+  pub readonly bad_tank: Tank?,       // The same tank, with the same jobs done, on the bad day.
   pub readonly shelves: List<Shelf>,  // One for each size of can.
   pub readonly jobs: List<Job> = [],
   pub readonly sales: List<Sale> = [],  // One for each order whose boat has left.
 }
   claim identical(@tank.plant, @plant) and @shelves.size == @plant.cans.size
   claim identical(@tank.day, @plant.expected_day())
+  claim identical(@bad_tank?.day, @plant.bad_day)
+  claim if @bad_tank is some(bad) {
+    identical(bad.plant, @plant) and bad.has_same_frames_as(@tank)
+  }
   claim every method { identical(@plant, old @plant) }
   // No job gets into the schedule without the claims on `harvest` or `refill`.
   claim every method except [harvest, refill, move] { identical(@jobs, old @jobs) }
@@ -84,6 +89,12 @@ pub type House {
         and harvest.can == @plant.frames[job.frame].can
         and harvest.blocks == @plant.frames[job.frame].cans
         and harvest.heat <= 0.0
+    }
+  }
+  // Nor has any of them one on the bad day.
+  claim every job in @jobs {
+    if job.task is :harvest(harvest) and @plant.bad_day is not none {
+      harvest.bad_day_heat is some(heat) and heat <= 0.0
     }
   }
   // A harvested frame stays empty until it's refilled, so there's a refill between any two
@@ -113,10 +124,20 @@ pub type House {
       every cut in @plant.power_cuts { job.span.end <= cut.start or cut.end <= job.span.start }
     }
   }
+  claim if @plant.hoist.needs_power and @plant.bad_day is some(day) {
+    every job in @jobs { not @plant.is_cut_on(day, job.span.start, job.span.end) }
+  }
   // The tank runs once for each minute on the clock, and has power only outside the cuts.
   claim @tank.power_history.size == @now - @plant.start
   claim every elapsed, had_power in @tank.power_history {
     had_power == not any cut in @plant.power_cuts { cut.start <= @plant.start + elapsed < cut.end }
+  }
+  claim if @bad_tank is some(bad) {
+    bad.power_history.size == @now - @plant.start
+      and every elapsed, had_power in bad.power_history {
+        had_power
+          == not @plant.is_cut_on(bad.day, @plant.start + elapsed, @plant.start + elapsed + 1)
+      }
   }
   // Ice enters the books only as opening stock or from the hoist, and is sold only to boats.
   claim every can, shelf in @shelves {
@@ -184,7 +205,13 @@ pub fn House.new(plant: Plant) -> House {
     shelves[stock.can].add(fresh_lot(plant, stock.blocks, stock.harvested))
   }
 
-  House { plant, now: plant.start, tank: Tank(plant, plant.expected_day()), shelves }
+  House {
+    plant,
+    now: plant.start,
+    tank: Tank(plant, plant.expected_day()),
+    bad_tank: if plant.bad_day is some(day) { Tank(plant, day) } else { none },
+    shelves,
+  }
 }
 
 fn House.load_next_boat(edit self) {
@@ -214,7 +241,9 @@ pub fn House.pass_minute(edit self) {
   claim @tank.has_same_frames_as(old @tank)
 
   @load_departing_boats()
-  @tank.run_minute(@plant.has_power(Span { start: @now, end: @now + 1 }))
+  minute = Span { start: @now, end: @now + 1 }
+  @tank.run_minute(@plant.has_power(minute))
+  if edit @bad_tank is some(bad) { bad.run_minute(@plant.has_power_on(bad.day, minute)) }
   @now += 1
 }
 
@@ -230,13 +259,13 @@ pub fn House.wait_until(edit self, time: Minute) {
 spec fn House.may_hoist(self, minutes: Int) -> Bool {
   ends = @now + minutes
   is_clear = every cut in @plant.power_cuts { ends <= cut.start or cut.end <= @now }
-  ends <= @plant.end() and (is_clear or not @plant.hoist.needs_power)
+  is_cut_on_bad_day = @plant.bad_day is some(day) and @plant.is_cut_on(day, @now, ends)
+  ends <= @plant.end() and ((is_clear and not is_cut_on_bad_day) or not @plant.hoist.needs_power)
 }
 
 pub spec fn House.may_harvest(self, frame: FrameId) -> Bool {
-  frame < @tank.heats.size
-    and @tank.heats[frame] is some(heat)
-    and heat <= 0.0
+  @tank.may_lift(frame)
+    and (if @bad_tank is some(bad) { bad.may_lift(frame) } else { true })
     and @may_hoist(@plant.hoist.harvest_minutes)
 }
 
@@ -250,15 +279,26 @@ pub spec fn House.may_move(self, frame: FrameId) -> Bool {
   @may_harvest(frame) or @may_refill(frame)
 }
 
+// The bad day's cuts cover the expected day's.
+fn House.always_has_power(self, during: Span) -> Bool {
+  if @plant.bad_day is some(day) {
+    @plant.has_power_on(day, during)
+  } else {
+    @plant.has_power(during)
+  }
+}
+
 fn House.can_hoist(self, minutes: Int) -> Bool {
   span = Span { start: @now, end: @now + minutes }
-  span.end <= @plant.end() and (not @plant.hoist.needs_power or @plant.has_power(span))
+  span.end <= @plant.end() and (not @plant.hoist.needs_power or @always_has_power(span))
 }
 
 pub fn House.can_harvest(self, frame: FrameId) -> Bool {
   claim result == @may_harvest(frame)
 
-  @tank.is_solid(frame) and @can_hoist(@plant.hoist.harvest_minutes)
+  @tank.is_solid(frame)
+    and (@bad_tank?.is_solid(frame) else true)
+    and @can_hoist(@plant.hoist.harvest_minutes)
 }
 
 pub fn House.can_refill(self, frame: FrameId) -> Bool {
@@ -293,14 +333,22 @@ pub fn House.harvest(edit self, frame: FrameId) {
   claim @has_done_one_job_since(old self, frame)
   claim @now == old @now + @plant.hoist.harvest_minutes
   claim @jobs[@jobs.size - 1].task is :harvest(lifted) and (old @tank.heats)[frame] == lifted.heat
+  claim if old @bad_tank is some(bad) {
+    @jobs[@jobs.size - 1].task is :harvest(lifted) and bad.heats[frame] == lifted.bad_day_heat
+  }
 
   // No ice stays behind to be harvested twice.
   claim @tank.heats[frame] is none
 
   span = Span { start: @now, end: @now + @plant.hoist.harvest_minutes }
   brine_c = @tank.brine_c
-  heat = @tank.lift(frame)
-  harvest = Harvest { can: @plant.frames[frame].can, blocks: @plant.frames[frame].cans, heat }
+  harvest = Harvest {
+    can: @plant.frames[frame].can,
+    blocks: @plant.frames[frame].cans,
+    heat: @tank.lift(frame),
+    bad_day_heat: if edit @bad_tank is some(bad) { bad.lift(frame) } else { none },
+  }
+
   @wait_until(span.end)
   @shelves[harvest.can].add(fresh_lot(@plant, harvest.blocks, span.end))
   @jobs.push(Job { frame, task: :harvest(harvest), span, brine_c })
@@ -313,11 +361,13 @@ pub fn House.refill(edit self, frame: FrameId) {
   claim @has_done_one_job_since(old self, frame)
   claim @now == old @now + @plant.hoist.refill_minutes
   claim @jobs[@jobs.size - 1].task is :refill and @tank.is_freshly_filled(frame)
+  claim if @bad_tank is some(bad) { bad.is_freshly_filled(frame) }
 
   span = Span { start: @now, end: @now + @plant.hoist.refill_minutes }
   brine_c = @tank.brine_c
   @wait_until(span.end)
   @tank.lower_filled(frame)
+  if edit @bad_tank is some(bad) { bad.lower_filled(frame) }
   @jobs.push(Job { frame, task: :refill, span, brine_c })
 }
 

@@ -1,3 +1,4 @@
+import ./plant { Day }
 import ./samples { plant_with }
 
 test "a frame with the thinnest liquid core can't be harvested" {
@@ -61,4 +62,74 @@ test "opening stock is sold while it lasts, and then written off" {
   expect house.sales.map(sale => sale.short) == [0, 0, 4]
   expect house.shelves.map(shelf => (shelf.harvested, shelf.sold, shelf.melted))
     == [(9, 5, 4), (5, 0, 5)]
+}
+
+fn House.wait_for_harvest(edit self, frame: FrameId) -> Minute {
+  while @now < @plant.end() and not @can_harvest(frame) { @pass_minute() }
+  @now
+}
+
+fn first_harvest(plant: Plant) -> Minute {
+  var house = House(plant)
+  if house.can_refill(0) { house.refill(0) }
+  house.wait_for_harvest(0)
+}
+
+test "a harvest waits until its frame is solid on the bad day" {
+  var made = plant_with([each(:water, :empty)], [(40, 10)])
+  made.power_cuts = [Span { start: 200, end: 260 }]
+  var worse = copy made
+  var day = made.expected_day()
+  match each(0..3) {
+    0 => {
+      day.water_c = 40.0
+      worse.tank.water_c = 40.0
+    }
+    1 => {
+      day.compressor.cooling_kw = 4.0
+      worse.compressor.cooling_kw = 4.0
+    }
+    else => {
+      day = Day { ..day, cuts_early_minutes: 30, cuts_late_minutes: 90 }
+      worse.power_cuts = [Span { start: 170, end: 350 }]
+    }
+  }
+
+  expect first_harvest(made) < first_harvest(worse) < made.end()
+  expect first_harvest(Plant { ..made, bad_day: day }) == first_harvest(worse)
+}
+
+// This agitator puts in more heat than the compressor takes out, so a longer cut helps.
+test "a harvest waits for the expected day, if that's the slower one" {
+  var made = plant_with([:ice_mm(70)], [(40, 10)])
+  made.tank.agitator_kw = 12.0
+  made.tank.still_w_per_m2_c = made.tank.stirred_w_per_m2_c
+  made.hoist.needs_power = false
+  made.power_cuts = [Span { start: 300, end: 400 }]
+  early = Plant { ..made, power_cuts: [Span { start: 0, end: 400 }] }
+  bad_day = Day { ..made.expected_day(), cuts_early_minutes: 300 }
+  expect first_harvest(early) < first_harvest(made)
+  expect first_harvest(Plant { ..made, bad_day }) == first_harvest(made)
+}
+
+test "an electric hoist keeps out of a stretched cut, and a hand-worked one goes on" {
+  (begins, is_clear) = each((15, true), (16, false), (46, false), (47, true))
+  var made = plant_with([:solid, :empty], [(2, 1)])
+  made.power_cuts = [Span { start: 30, end: 40 }]
+  made.bad_day = Day { ..made.expected_day(), cuts_early_minutes: 5, cuts_late_minutes: 7 }
+  made.hoist.needs_power = each(true, false)
+  var house = House(made)
+  house.wait_until(begins)
+  expect house.can_harvest(0) == (is_clear or not made.hoist.needs_power)
+  expect house.can_refill(1) == house.can_harvest(0)
+}
+
+test "a cut is stretched unless it has ended by the start, even from after the last boat" {
+  (start, end, is_clear) = each((-9, 0, true), (-9, 1, false), (129, 140, false), (130, 140, true))
+  var made = plant_with([:solid], [(1, 1)])
+  made.power_cuts = [Span { start, end }]
+  made.bad_day = Day { ..made.expected_day(), cuts_early_minutes: 90, cuts_late_minutes: 90 }
+  var house = House(made)
+  house.wait_until(30)
+  expect house.can_harvest(0) == is_clear
 }

@@ -12,6 +12,7 @@ type Celsius = F64 where -50.0 <= it <= 60.0, "must be -50 to 60"
 type FreezingCelsius = F64 where -50.0 <= it <= -1.0, "must be -50 to -1"
 type WaterCelsius = F64 where 0.0 <= it <= 60.0, "must be 0 to 60"
 type JobMinutes = Int where 1 <= it <= 1_000_000
+pub type Margin = Int where 0 <= it <= 1440
 type Hours = Int where 1 <= it <= 1_000_000
 
 // Positions in a Plant's lists.
@@ -67,7 +68,12 @@ pub data Stock { can: CanId, blocks: Blocks, harvested: Minute }
 pub data Order { boat: Text, departs: Minute, can: CanId, blocks: Blocks }
 
 // What can differ between the day that's expected and a bad one. Each lasts the whole plan.
-pub data Day { compressor: CompressorSpec, water_c: WaterCelsius }
+pub data Day {
+  compressor: CompressorSpec,
+  water_c: WaterCelsius,
+  cuts_early_minutes: Margin = 0,
+  cuts_late_minutes: Margin = 0,
+}
 
 pub data Plant {
   start: Minute,
@@ -80,6 +86,7 @@ pub data Plant {
   stock: List<Stock>,  // Oldest first.
   power_cuts: List<Span>,
   orders: List<Order>,  // In order of departure.
+  bad_day: Day? = none,
 }
 
 // Each lot was harvested by the start, and they're listed oldest first.
@@ -111,6 +118,26 @@ pub fn Plant.expected_day(self) -> Day {
 
 pub fn Plant.has_power(self, during: Span) -> Bool {
   not @power_cuts.any(cut => cut.overlaps(during))
+}
+
+// Some power cut, as it's stretched on this day, covers a minute from `from` up to `to`.
+pub spec fn Plant.is_cut_on(self, day: Day, from: Int, to: Int) -> Bool {
+  any cut in @power_cuts {
+    @start < cut.end
+      and cut.start - day.cuts_early_minutes < to
+      and from < cut.end + day.cuts_late_minutes
+  }
+}
+
+// Widening the span comes to the same as stretching every cut. It's never widened past the start,
+// since a cut that had ended by then isn't stretched.
+pub fn Plant.has_power_on(self, day: Day, during: Span) -> Bool {
+  claim result == not @is_cut_on(day, during.start, during.end)
+
+  @has_power(Span {
+    start: max(during.start - day.cuts_late_minutes, @start),
+    end: during.end + day.cuts_early_minutes,
+  })
 }
 
 pub fn Plant.frame_milligrams(self, frame: FrameId) -> Int {

@@ -86,6 +86,10 @@ pub fn Tank.frames_freezing(self) -> Int {
   @heats.count(held => held is some(heat) and not is_solid(heat))
 }
 
+pub spec fn Tank.may_lift(self, frame: FrameId) -> Bool {
+  frame < @heats.size and @heats[frame] is some(heat) and heat <= 0.0
+}
+
 // Empties a frame, and returns the heat that each of its cans held.
 pub fn Tank.lift(edit self, frame: FrameId) -> Joules {
   proved require frame < @heats.size and @heats[frame] is not none
