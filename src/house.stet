@@ -6,10 +6,13 @@ import ./can { Joules }
 import ./clock { Minute, Span }
 import ./plant { CanId, FrameId, Plant, Stock }
 import ./shelf { Lot, Shelf, unmelted }
-import ./tank { Tank }
+import ./tank { Tank, is_solid_run, was_solid }
 
-// What came out of a frame. `heat` is that of each block.
-pub data Harvest { can: CanId, blocks: Size, heat: Joules, bad_day_heat: Joules? }
+// For how many minutes a frame had been solid on each day, when its harvest began.
+pub data Spare { expected_day: Size, bad_day: Size }
+
+// What came out of a frame. `heat` is that of each block. The last two are none with no bad day.
+pub data Harvest { can: CanId, blocks: Size, heat: Joules, bad_day_heat: Joules?, spare: Spare? }
 
 pub type Task = harvest(Harvest) | refill
 
@@ -95,6 +98,30 @@ pub type House {
   claim every job in @jobs {
     if job.task is :harvest(harvest) and @plant.bad_day is not none {
       harvest.bad_day_heat is some(heat) and heat <= 0.0
+    }
+  }
+  // On both days, the frame was solid in each of the spare minutes that the plan had before then.
+  claim if @bad_tank is some(bad) {
+    every job in @jobs {
+      if job.task is :harvest(_) {
+        every elapsed in 0..job.span.start - @plant.start {
+          if job.span.start - @plant.spare_minutes <= @plant.start + elapsed {
+            was_solid(@tank.heat_history, job.frame, elapsed)
+              and was_solid(bad.heat_history, job.frame, elapsed)
+          }
+        }
+      }
+    }
+  }
+  // The spare minutes that it records are exact.
+  claim if @bad_tank is some(bad) {
+    every job in @jobs {
+      if job.task is :harvest(harvest) {
+        until = job.span.start - @plant.start
+        harvest.spare is some(spare)
+          and is_solid_run(@tank.heat_history, job.frame, until, spare.expected_day)
+          and is_solid_run(bad.heat_history, job.frame, until, spare.bad_day)
+      }
     }
   }
   // A harvested frame stays empty until it's refilled, so there's a refill between any two
@@ -265,7 +292,14 @@ spec fn House.may_hoist(self, minutes: Int) -> Bool {
 
 pub spec fn House.may_harvest(self, frame: FrameId) -> Bool {
   @tank.may_lift(frame)
-    and (if @bad_tank is some(bad) { bad.may_lift(frame) } else { true })
+    and (if @bad_tank is some(bad) {
+      wait = min(@plant.spare_minutes, @now - @plant.start)
+      bad.may_lift(frame)
+        and @tank.solid_minutes[frame] >= wait
+        and bad.solid_minutes[frame] >= wait
+    } else {
+      true
+    })
     and @may_hoist(@plant.hoist.harvest_minutes)
 }
 
@@ -293,12 +327,16 @@ fn House.can_hoist(self, minutes: Int) -> Bool {
   span.end <= @plant.end() and (not @plant.hoist.needs_power or @always_has_power(span))
 }
 
+fn House.is_ready(self, frame: FrameId) -> Bool {
+  bad = @bad_tank else return @tank.is_solid(frame)
+  elapsed = @now - @plant.start
+  bad.has_time_to_spare(frame, elapsed) and @tank.has_time_to_spare(frame, elapsed)
+}
+
 pub fn House.can_harvest(self, frame: FrameId) -> Bool {
   claim result == @may_harvest(frame)
 
-  @tank.is_solid(frame)
-    and (@bad_tank?.is_solid(frame) else true)
-    and @can_hoist(@plant.hoist.harvest_minutes)
+  @is_ready(frame) and @can_hoist(@plant.hoist.harvest_minutes)
 }
 
 pub fn House.can_refill(self, frame: FrameId) -> Bool {
@@ -345,6 +383,10 @@ pub fn House.harvest(edit self, frame: FrameId) {
   harvest = Harvest {
     can: @plant.frames[frame].can,
     blocks: @plant.frames[frame].cans,
+    spare: @bad_tank.map(bad => Spare {
+      expected_day: @tank.solid_minutes[frame],
+      bad_day: bad.solid_minutes[frame],
+    }),
     heat: @tank.lift(frame),
     bad_day_heat: if edit @bad_tank is some(bad) { bad.lift(frame) } else { none },
   }

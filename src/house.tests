@@ -133,3 +133,47 @@ test "a cut is stretched unless it has ended by the start, even from after the l
   house.wait_until(30)
   expect house.can_harvest(0) == is_clear
 }
+
+test "a harvest waits for its spare minutes, counted from 0 in the first solid minute" {
+  var made = plant_with([each(:water, :empty, :ice_mm(74))], [(40, 10)])
+  solid_at = first_harvest(made)
+  made.bad_day = made.expected_day()
+  made.spare_minutes = each(0, 1, 1440)
+  expect first_harvest(made) == solid_at + made.spare_minutes
+}
+
+test "a frame that has been solid ever since the start needn't wait" {
+  var made = plant_with([each(:solid, :ice_mm(75))], [(40, 10)])
+  made.bad_day = made.expected_day()
+  made.spare_minutes = 1440
+  var house = House(made)
+  house.wait_until(each(0, 1, 600))
+  expect house.can_harvest(0)
+}
+
+test "thawing on just the bad day restarts that day's count" {
+  var made = plant_with([:solid], [(72, 10)])
+  made.power_cuts = [Span { start: 0, end: 6 * 60 }]
+  made.bad_day = Day { ..made.expected_day(), cuts_late_minutes: 24 * 60 }
+  refrozen_at = first_harvest(made)
+  made.spare_minutes = 45
+  var house = House(made)
+  begins = house.wait_for_harvest(0)
+  house.harvest(0)
+  expect 30 * 60 < refrozen_at and begins == refrozen_at + 45
+  expect house.jobs[0].task is :harvest(harvest)
+    and harvest.spare == Spare { expected_day: begins, bad_day: 45 }
+}
+
+test "a frame that began solid has to wait once it's been refilled" {
+  var made = plant_with([:solid], [(40, 10)])
+  made.bad_day = made.expected_day()
+  made.spare_minutes = 600
+  var house = House(made)
+  house.wait_until(700)
+  house.harvest(0)
+  house.refill(0)
+  while not house.tank.is_solid(0) { house.pass_minute() }
+  solid_at = house.now
+  expect house.wait_for_harvest(0) == solid_at + 600
+}

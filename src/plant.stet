@@ -87,6 +87,7 @@ pub data Plant {
   power_cuts: List<Span>,
   orders: List<Order>,  // In order of departure.
   bad_day: Day? = none,
+  spare_minutes: Margin = 0,  // With a bad day, how long a frame must be solid on each of the two.
 }
 
 // Each lot was harvested by the start, and they're listed oldest first.

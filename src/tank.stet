@@ -21,11 +21,22 @@ pub type Tank {
   powered_minutes: Int = 0,
   // Whether there was power, for each minute that the tank has run.
   pub readonly power_history: ProofOnly<List<Bool>> = proof_only([]),
+  // The heats that each of those minutes began with.
+  pub readonly heat_history: ProofOnly<List<List<Joules?>>> = proof_only([]),
+  // For each frame, how many minutes in a row it has begun solid, up to the last that was run. Only
+  // a plan with a bad day needs this, so no other spends time on counting it.
+  pub readonly solid_minutes: List<Size>,
   // Working space for `run_minute`, which would otherwise allocate on each call.
   conductances: List<F64>,
 }
   claim @heats.size == @plant.frames.size
   claim every method { identical(@day, old @day) }
+  claim @solid_minutes.size == @heats.size and @heat_history.size == @power_history.size
+  claim if @plant.bad_day is not none {
+    every id, minutes in @solid_minutes {
+      is_solid_run(@heat_history, id, @heat_history.size, minutes)
+    }
+  }
   // The compressor never runs for longer than the power has been on.
   claim @powered_minutes == @power_history.count(had_power => had_power)
   claim if @powered_minutes <= exact_minutes { 0.0 <= @compressor_minutes <= F64(@powered_minutes) }
@@ -35,6 +46,18 @@ pub type Tank {
   claim every method except [run_minute, cool_cans, lift, lower_filled] {
     identical(@heats, old @heats)
   }
+
+// The frame was in the brine, with no liquid in it, `elapsed` minutes after the start.
+pub spec fn was_solid(history: [List<Joules?>], frame: Int, elapsed: Int) -> Bool {
+  history.get(elapsed) is some(heats) and heats.get(frame) is some(some(heat)) and heat <= 0.0
+}
+
+// The frame was solid for exactly `minutes` in a row before `until`.
+pub spec fn is_solid_run(history: [List<Joules?>], frame: Int, until: Int, minutes: Int) -> Bool {
+  0 <= minutes <= until <= history.size
+    and not was_solid(history, frame, until - minutes - 1)
+    and every elapsed in until - minutes..until { was_solid(history, frame, elapsed) }
+}
 
 fn starting_heat(size: Can, contents: Contents, water_c: F64) -> Joules? {
   match contents {
@@ -72,6 +95,7 @@ pub fn Tank.new(plant: Plant, day: Day) -> Tank {
     ),
     brine_c: plant.tank.start_c,
     warmest_brine_c: plant.tank.start_c,
+    solid_minutes: List.filled(plant.frames.size, 0),
     conductances: List.filled(plant.frames.size, 0.0),
   }
 }
@@ -80,6 +104,11 @@ pub fn Tank.is_empty(self, frame: FrameId) -> Bool { @heats[frame] is none }
 
 pub fn Tank.is_solid(self, frame: FrameId) -> Bool {
   @heats[frame] is some(heat) and is_solid(heat)
+}
+
+// A frame that has been solid ever since the start needn't wait for its spare minutes.
+pub fn Tank.has_time_to_spare(self, frame: FrameId, elapsed: Int) -> Bool {
+  @is_solid(frame) and @solid_minutes[frame] >= min(@plant.spare_minutes, elapsed)
 }
 
 pub fn Tank.frames_freezing(self) -> Int {
@@ -217,6 +246,16 @@ spec fn Tank.has_mixed_from(self, earlier: Tank, has_power: Bool, cooling: Cooli
     and identical(@compressor_minutes, earlier.compressor_minutes + cooling.minutes)
 }
 
+fn count_solid_minute(edit solid_minutes: List<Size>, heats: [Joules?]) {
+  for id, held in heats {
+    solid_minutes[id] = if held is some(heat) and is_solid(heat) {
+      solid_minutes[id] + 1
+    } else {
+      0
+    }
+  }
+}
+
 // Rounding can't carry a sum of shares of minutes past the number of those minutes.
 proof fn share_fits(total: F64, share: F64, minutes: Size) {
   require minutes <= exact_minutes, 0.0 <= total <= F64(minutes), 0.0 <= share <= 1.0
@@ -232,6 +271,7 @@ proof fn share_fits(total: F64, share: F64, minutes: Size) {
 pub fn Tank.run_minute(edit self, has_power: Bool) {
   claim @has_same_frames_as(old self)
   claim @power_history == old @power_history + [has_power]
+  claim identical(@heat_history, old @heat_history + [old @heats])
 
   // Cold is never free. That the flows balance, to within rounding, is only tested.
   claim @has_cooled_from(old @heats, @plant.tank.wall_w_per_m2_c(has_power))
@@ -256,6 +296,8 @@ pub fn Tank.run_minute(edit self, has_power: Bool) {
   @compressor_minutes += cooling.minutes
   if has_power { @powered_minutes += 1 }
   @power_history = proof_only(@power_history + [has_power])
+  @heat_history = proof_only(@heat_history + [@heats])
+  if @plant.bad_day is not none { count_solid_minute(edit @solid_minutes, @heats) }
   @brine_c = (joules - cooling.joules) / mixed.weight
   @warmest_brine_c = max(@warmest_brine_c, @brine_c)
   @cool_cans(proof_only(wall))
