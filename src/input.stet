@@ -5,8 +5,8 @@ import unicode
 import ./can { Can, Millimetres }
 import ./clock { Minute, Span, Time, date_and_time, minutes_per_day }
 import ./plant {
-  Blocks, CanId, CompressorSpec, Contents, Frame, HoistSpec, Order, Plant, Stock, StoreSpec,
-  TankSpec, are_boats_in_order, is_stock_in_order,
+  Blocks, CanId, CompressorSpec, Contents, Day, Frame, HoistSpec, Margin, Order, Plant, Rating,
+  Stock, StoreSpec, TankSpec, WaterCelsius, are_boats_in_order, is_stock_in_order,
 }
 
 // A longer wait for the next boat is taken for a mistyped year.
@@ -22,7 +22,17 @@ data StockEntry { can: Name, blocks: Blocks, harvested: Time }
 data OrderEntry { boat: Name, departs: Time, can: Name, blocks: Blocks }
 data CutEntry { from: Time, to: Time } where from.minute < to.minute, "must end after it begins"
 
-data Entries is Json {
+data BadDayEntry {
+  cuts_early_minutes: Margin = 0,
+  cuts_late_minutes: Margin = 0,
+  cooling_kw: Rating?,
+  water_c: WaterCelsius?,
+  spare_minutes: Margin = 0,
+}
+
+BadDayEntry is Json { null_is_none = false }
+
+data Entries {
   start: Time,
   tank: TankSpec,
   compressor: CompressorSpec,
@@ -33,7 +43,10 @@ data Entries is Json {
   stock: List<StockEntry> = [],
   power_cuts: List<CutEntry> = [],
   orders: List<OrderEntry>,
+  bad_day: BadDayEntry?,
 }
+
+Entries is Json { null_is_none = false }
 
 fn decode(source: [u8]) -> Entries {
   text = source.utf8() else fail Invalid { message: "the input isn't UTF-8 text" }
@@ -108,6 +121,27 @@ fn Entries.to_order(self, entry: OrderEntry) -> Order {
   Order { boat: entry.boat, departs, can: @find_can(entry.can), blocks: entry.blocks }
 }
 
+fn Entries.to_day(self, entry: BadDayEntry) -> Day {
+  cooling_kw = entry.cooling_kw else @compressor.cooling_kw
+  if cooling_kw > @compressor.cooling_kw {
+    fail Invalid {
+      message: "\"bad_day.cooling_kw\": can't be above the compressor's {@compressor.cooling_kw}",
+    }
+  }
+
+  water_c = entry.water_c else @tank.water_c
+  if water_c < @tank.water_c {
+    fail Invalid { message: "\"bad_day.water_c\": can't be below the tank's {@tank.water_c}" }
+  }
+
+  Day {
+    compressor: CompressorSpec { ..@compressor, cooling_kw },
+    water_c,
+    cuts_early_minutes: entry.cuts_early_minutes,
+    cuts_late_minutes: entry.cuts_late_minutes,
+  }
+}
+
 fn Entries.sorted_stock(self) -> List<Stock> {
   claim if succeeds {
     result.size == @stock.size and is_stock_in_order(result, @start.minute)
@@ -147,6 +181,11 @@ pub fn parse(source: [u8]) -> Plant {
     }
   }
 
+  // A bad day never has more cooling, or colder water, than the expected one.
+  claim if succeeds and result.bad_day is some(day) {
+    day.compressor.cooling_kw <= result.compressor.cooling_kw and day.water_c >= result.tank.water_c
+  }
+
   entries = decode(source)
   check_distinct("cans", entries.cans.map(entry => "{entry.name}"))
   check_distinct("frames", entries.frames.map(entry => "{entry.name}"))
@@ -163,5 +202,7 @@ pub fn parse(source: [u8]) -> Plant {
     stock: entries.sorted_stock(),
     power_cuts: entries.power_cuts.map(cut => Span { start: cut.from.minute, end: cut.to.minute }),
     orders,
+    bad_day: entries.bad_day.map(entry => entries.to_day(entry)),
+    spare_minutes: entries.bad_day?.spare_minutes else 0,
   }
 }

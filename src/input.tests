@@ -175,6 +175,63 @@ test "two frames, or two cans, are refused just when their names look the same" 
   expect is_accepted == (first.0 != second.0)
 }
 
+fn with_bad_day(bad_day: Str) -> Text { "\"bad_day\": {bad_day}, \"orders\"" }
+
+fn bad_day_refusal(bad_day: Str) -> Text { refusal(`"orders"`, with_bad_day(bad_day)) }
+
+test "every field of a bad day reaches the plant" {
+  minutes = `"cuts_early_minutes": 1, "cuts_late_minutes": 2, "spare_minutes": 3`
+  bad_day = "\{{minutes}, \"cooling_kw\": 4.5, \"water_c\": 35.5}"
+  parsed = parse(sample_with(`"orders"`, with_bad_day(bad_day)))
+  expect parsed.spare_minutes == 3
+    and parsed.bad_day == Day {
+      compressor: CompressorSpec { cooling_kw: 4.5, electric_kw: 3.5 },
+      water_c: 35.5,
+      cuts_early_minutes: 1,
+      cuts_late_minutes: 2,
+    }
+
+  expect Plant { ..parsed, bad_day: none, spare_minutes: 0 } == parse(sample_bytes)
+}
+
+test "an empty bad day is the same as the expected one" {
+  parsed = parse(every_field.replace(`"orders"`, with_bad_day(`{}`)))
+  expect parsed.bad_day == parsed.expected_day() and parsed.spare_minutes == 0
+}
+
+test "refuses a bad day that's better than the expected one" {
+  expect bad_day_refusal(`{"cooling_kw": 8.01}`)
+    == `"bad_day.cooling_kw": can't be above the compressor's 8`
+  expect bad_day_refusal(`{"water_c": 27.9}`) == `"bad_day.water_c": can't be below the tank's 28`
+  expect bad_day_refusal(`{"cooling_kw": 8, "water_c": 28}`) == "accepted"
+}
+
+test "a bad day's minutes are whole numbers from 0 to 1440" {
+  field = each("cuts_early_minutes", "cuts_late_minutes", "spare_minutes")
+  expect bad_day_refusal("\{\"{field}\": {each(0, 1440)}}") == "accepted"
+  value = each("-1", "1441", "1.5", "1e30", "null", `"5"`)
+  expect bad_day_refusal("\{\"{field}\": {value}}").starts_with("line 13: \"bad_day.{field}\": ")
+}
+
+test "a bad day's other numbers have the ranges of the plant's own" {
+  (field, value) = each(
+    ("cooling_kw", "-1"),
+    ("cooling_kw", `"NaN"`),
+    ("cooling_kw", "null"),
+    ("water_c", "60.1"),
+    ("water_c", `"NaN"`),
+    ("water_c", "null"),
+  )
+  expect bad_day_refusal("\{\"{field}\": {value}}").starts_with("line 13: \"bad_day.{field}\": ")
+  expect bad_day_refusal(`{"cooling_kw": 0, "water_c": 60}`) == "accepted"
+}
+
+test "refuses a bad day that has an unknown field, or isn't an object" {
+  expect bad_day_refusal(`{"spare_minute": 5}`)
+    == `"bad_day": line 13: spare_minute isn't allowed here. Did you mean spare_minutes?`
+  expect bad_day_refusal(each("null", "5", "[]")).starts_with(`line 13: "bad_day": `)
+}
+
 test "damaged input is read or refused, without a panic" (position: u16, new_byte: u8?) {
   var damaged = copy sample_bytes
   index = Int(position) % damaged.size

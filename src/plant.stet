@@ -6,11 +6,11 @@ import ./clock { Minute, Span }
 // These ranges are far wider than any real plant. They keep the arithmetic finite.
 pub type Blocks = Int where 1 <= it <= 1_000_000
 type Litres = F64 where 1.0 <= it <= 1e9, "must be 1 to 1000000000"
-type Rating = F64 where 0.0 <= it <= 1e6, "must be 0 to 1000000"
+pub type Rating = F64 where 0.0 <= it <= 1e6, "must be 0 to 1000000"
 type WallRating = F64 where 10.0 <= it <= 1e6, "must be 10 to 1000000"
 type Celsius = F64 where -50.0 <= it <= 60.0, "must be -50 to 60"
 type FreezingCelsius = F64 where -50.0 <= it <= -1.0, "must be -50 to -1"
-type WaterCelsius = F64 where 0.0 <= it <= 60.0, "must be 0 to 60"
+pub type WaterCelsius = F64 where 0.0 <= it <= 60.0, "must be 0 to 60"
 type JobMinutes = Int where 1 <= it <= 1_000_000
 pub type Margin = Int where 0 <= it <= 1440
 type Hours = Int where 1 <= it <= 1_000_000
