@@ -5,6 +5,12 @@ const small: [u8] = embed "../examples/small.json"
 const small_plan: [u8] = embed "../test/small.out"
 const every_field: [u8] = embed "../test/every_field.json"
 const every_field_plan: [u8] = embed "../test/every_field.out"
+const bad_day_files = embed "../test/bad_day/"
+
+fn bad_day_file(name: Str) -> Text {
+  (_, bytes) = bad_day_files.first_where(file => file.0 == name) else panic("no such case")
+  bytes.utf8_lossy()
+}
 
 fn with_tool(scene: fn()) {
   scenarios.run(main, autostart: false, files: [("small.json", small.utf8_lossy())], scene)
@@ -78,5 +84,42 @@ test "bad input gets a message, exit code 2 and no plan" with scenarios {
     }
 
     expect run_command("small.json --order newest").exit_code == 2
+  })
+}
+
+test "prints a plan for a bad day, with its spare minutes and its electricity" with scenarios {
+  (name, exit_code) = each(
+    ("weak_compressor", 0),
+    ("warm_water", 1),
+    ("late_cut", 1),
+    ("early_cut", 0),
+    ("ended_cut", 0),
+    ("thaw", 0),
+    ("hand_hoist", 0),
+  )
+  with_tool(() => {
+    expect run_command("", input: bad_day_file("{name}.json"))
+      == CommandResult { exit_code, stdout: bad_day_file("{name}.out") }
+  })
+}
+
+test "a bad day with a stronger compressor is refused" with scenarios {
+  source = bad_day_file("weak_compressor.json").replace(`"cooling_kw": 4`, `"cooling_kw": 8.5`)
+  with_tool(() => {
+    expect run_command("", input: source) == CommandResult {
+      exit_code: 2,
+      stderr: "iceplan: \"bad_day.cooling_kw\": can't be above the compressor's 8\n",
+    }
+  })
+}
+
+test "an empty bad day adds two sections, for the plan that's shown" with scenarios {
+  (options, kwh) = each(("", "51.0"), ("--order keep-full", "80.8"))
+  filled = small.replace(`"blocks": 6`, `"blocks": 4`)
+  source = filled.replace(`"orders"`, `"bad_day": {}, "orders"`)
+  with_tool(() => {
+    shown = run_command(options, input: source).stdout
+    expect shown.starts_with(run_command(options, input: filled).stdout + "\nSPARE MINUTES\n")
+    expect shown.contains("\n\nELECTRICITY ON THE BAD DAY\n{kwh} kWh: ")
   })
 }

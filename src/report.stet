@@ -3,6 +3,7 @@ import unicode { Align }
 import ./clock { date_and_time, time_of_day }
 import ./house { House }
 import ./planner { Plan }
+import ./tank { Tank }
 
 type Row = List<Text>
 
@@ -21,6 +22,11 @@ fn section(title: Str, take headings: Row, text_columns: Int, take rows: List<Ro
 
 // Rounding first keeps -0.01 from being printed as -0.0.
 fn degrees(celsius: F64) -> Text { celsius.round_to(1).to_fixed(1) }
+
+// A dash stands for a frame that has been solid ever since the start.
+fn solid_for(minutes: Int, elapsed: Int) -> Text {
+  if minutes == elapsed { "-" } else { "{minutes}" }
+}
 
 fn summary(plan: Plan) -> Text {
   house = plan.house
@@ -101,12 +107,28 @@ fn books(house: House) -> Text {
   section(title, ["Can", "Harvested", "Sold", "Stored", "Melted"], 1, rows)
 }
 
-fn electricity(house: House) -> Text {
-  tank = house.tank
+fn spare_minutes(house: House) -> Text {
+  var rows = List<Row>()
+  for job in house.jobs {
+    :harvest(harvest) = job.task else continue
+    spare = harvest.spare else panic("a harvest records its spare minutes if there's a bad day")
+    elapsed = job.span.start - house.plant.start
+    rows.push([
+      date_and_time(job.span.start),
+      house.plant.frames[job.frame].name,
+      solid_for(spare.expected_day, elapsed),
+      solid_for(spare.bad_day, elapsed),
+    ])
+  }
+
+  section("SPARE MINUTES", ["Harvest", "Frame", "Expected day", "Bad day"], 2, rows)
+}
+
+fn electricity(title: Str, tank: Tank) -> Text {
   (compressor, agitator) = (tank.compressor_kwh().to_fixed(1), tank.agitator_kwh().to_fixed(1))
   (warmest, last) = (degrees(tank.warmest_brine_c), degrees(tank.brine_c))
   """
-    ELECTRICITY
+    {title}
     {tank.kwh().to_fixed(1)} kWh: {compressor} for the compressor and {agitator} for the agitator.
     The compressor runs for {(tank.compressor_minutes / 60.0).to_fixed(1)} hours.
     The brine peaks at {warmest} °C and ends at {last} °C.
@@ -117,12 +139,19 @@ fn electricity(house: House) -> Text {
 // Compares all the plans, and shows the chosen one in full.
 pub fn render(plans: [Plan], chosen: Plan) -> Text {
   house = chosen.house
-  [
+  var sections: List<Text> = [
     summary(chosen),
     comparison(plans),
     hoist_schedule(house),
     departures(house),
     books(house),
-    electricity(house),
-  ].join("\n")
+    electricity("ELECTRICITY", house.tank),
+  ]
+
+  if house.bad_tank is some(bad) {
+    sections.push(spare_minutes(house))
+    sections.push(electricity("ELECTRICITY ON THE BAD DAY", bad))
+  }
+
+  sections.join("\n")
 }
