@@ -39,7 +39,7 @@ type Foreman {
   tactics: Tactics,
   house: House,
   ideal_minutes: List<Int>,  // For each size of can, how long it takes to freeze at best.
-  solid_from: List<Minute>,  // For each frame, the soonest that it could be solid.
+  solid_from: List<Minute>,  // For each frame, the soonest that it could be harvested.
   last_moved: List<Minute>,
 }
 
@@ -50,9 +50,10 @@ fn Foreman.new(plant: Plant, take tactics: Tactics) -> Foreman {
   coldest_c = min(plant.tank.setpoint_c, plant.tank.start_c)
   wall = plant.tank.stirred_w_per_m2_c
   too_long = plant.end() - plant.start + 1
+  tank = house.worst_tank()
   ideal_minutes = plant.cans.map(
     size => size.minutes_to_freeze(
-      size.heat_when_filled(plant.tank.water_c),
+      size.heat_when_filled(tank.day.water_c),
       coldest_c,
       wall,
       too_long,
@@ -60,8 +61,10 @@ fn Foreman.new(plant: Plant, take tactics: Tactics) -> Foreman {
   )
   var solid_from = List.filled(plant.frames.size, plant.start)
   for id, frame in plant.frames {
-    heat = house.tank.heats[id] else continue
-    solid_from[id] += plant.cans[frame.can].minutes_to_freeze(heat, coldest_c, wall, too_long)
+    heat = tank.heats[id] else continue
+    if tank.is_solid(id) { continue }
+    freezing = plant.cans[frame.can].minutes_to_freeze(heat, coldest_c, wall, too_long)
+    solid_from[id] += freezing + plant.spare_minutes
   }
 
   Foreman {
@@ -119,7 +122,7 @@ fn Foreman.refill_need(self, can: CanId) -> Need? {
   }
 
   coming.sort_by(id => @solid_from[id])
-  freezing = @ideal_minutes[can] * @tactics.allowance_percent / 100
+  freezing = @ideal_minutes[can] * @tactics.allowance_percent / 100 + plant.spare_minutes
   ready = @house.now + plant.hoist.refill_minutes + freezing + plant.hoist.harvest_minutes
   need = try @first_need(can, ready, coming)
   slack_percent = @tactics.slack_percent else return need
@@ -133,7 +136,7 @@ fn Foreman.is_in_force(self, pause: Pause) -> Bool {
 }
 
 fn Foreman.refills_wait(self) -> Bool {
-  @house.tank.frames_freezing() >= @tactics.max_freezing
+  @house.worst_tank().frames_freezing() >= @tactics.max_freezing
     or @tactics.pauses.any(pause => @is_in_force(pause))
 }
 
@@ -190,7 +193,8 @@ fn Foreman.move(edit self, frame: FrameId) {
 
   @house.move(frame)
   @last_moved[frame] = @house.now
-  @solid_from[frame] = @house.now + @ideal_minutes[@house.plant.frames[frame].can]
+  plant = @house.plant
+  @solid_from[frame] = @house.now + @ideal_minutes[plant.frames[frame].can] + plant.spare_minutes
 }
 
 // Returns the house as it stands when the last boat has left.

@@ -1,4 +1,5 @@
 import ./clock { Span }
+import ./plant { Day }
 import ./samples { plant_with }
 
 const plain = Tactics { order: :next_boat, max_freezing: 99 }
@@ -65,4 +66,27 @@ test "a pause keeps warm cans out until the next boat's ice is harvested" {
 
   paused = run(made, Tactics { ..plain, pauses: [Pause { order: 0, from: 0 }] })
   expect paused.blocks_short() == 0 and refills(paused)[0] == paused.jobs[0].span.end
+}
+
+test "fills nothing for a boat that the bad day's water or the spare minutes would miss" {
+  var made = plant_with([:empty], [(14, 10)])
+  made.compressor.cooling_kw = 1000.0
+  fresh = made.cans[0].heat_when_filled(28.0)
+  made.orders[0].departs = 10 + made.cans[0].minutes_to_freeze(fresh, -12.0, 120.0) + 10
+  expect run(made, plain).blocks_short() == 0
+
+  (water_c, spare_minutes) = each((35.0, 0), (28.0, 1))
+  made.bad_day = Day { ..made.expected_day(), water_c }
+  made.spare_minutes = spare_minutes
+  expect refills(run(made, plain)) == []
+}
+
+test "a late refill leaves room for the spare minutes" {
+  var made = plant_with([:empty], [(48, 10)])
+  late = Tactics { ..plain, slack_percent: 30 }
+  unspared = refills(run(made, late))[0]
+  made.bad_day = made.expected_day()
+  made.spare_minutes = 600
+  house = run(made, late)
+  expect refills(house) == [unspared - 600] and house.blocks_short() == 0
 }

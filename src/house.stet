@@ -241,6 +241,9 @@ pub fn House.new(plant: Plant) -> House {
   }
 }
 
+// The tank whose freezing is likely to set the pace.
+pub fn House.worst_tank(self) -> read Tank { @bad_tank else @tank }
+
 fn House.load_next_boat(edit self) {
   proved require @plant.orders.get(@sales.size) is some(next) and next.departs <= @now
 

@@ -90,3 +90,11 @@ test "a second model agrees that each harvest is solid, and on the electricity" 
   made.tank.brine_litres += 500.0  // The audit's simple steps oscillate in a tiny tank.
   for plan in compare(made, small_effort) { audit.check_freezing(plan.house) }
 }
+
+test "every order in the harbor example is filled on a bad day" {
+  set_time_limit(120s)
+  bad_day = `"bad_day": {"cuts_late_minutes": 60, "cooling_kw": 16, "spare_minutes": 15}, "orders"`
+  made = input.parse(harbor.replace(`"orders"`, bad_day))
+  expect compare(made).map(plan => plan.house.blocks_short() == 0)
+    == [true, true, true, true, false]
+}
