@@ -6,7 +6,7 @@ import ./can { Joules }
 import ./clock { Minute, Span }
 import ./plant { CanId, FrameId, Plant, Stock }
 import ./shelf { Lot, Shelf, unmelted }
-import ./tank { Tank, is_solid_run, was_solid }
+import ./tank { Tank, is_solid_run, stayed_solid }
 
 // For how many minutes a frame had been solid on each day, when its harvest began.
 pub data Spare { expected_day: Size, bad_day: Size }
@@ -100,20 +100,7 @@ pub type House {
       harvest.bad_day_heat is some(heat) and heat <= 0.0
     }
   }
-  // On both days, the frame was solid in each of the spare minutes that the plan had before then.
-  claim if @bad_tank is some(bad) {
-    every job in @jobs {
-      if job.task is :harvest(_) {
-        every elapsed in 0..job.span.start - @plant.start {
-          if job.span.start - @plant.spare_minutes <= @plant.start + elapsed {
-            was_solid(@tank.heat_history, job.frame, elapsed)
-              and was_solid(bad.heat_history, job.frame, elapsed)
-          }
-        }
-      }
-    }
-  }
-  // The spare minutes that it records are exact.
+  // The spare minutes that a harvest records are exact, and enough.
   claim if @bad_tank is some(bad) {
     every job in @jobs {
       if job.task is :harvest(harvest) {
@@ -121,6 +108,18 @@ pub type House {
         harvest.spare is some(spare)
           and is_solid_run(@tank.heat_history, job.frame, until, spare.expected_day)
           and is_solid_run(bad.heat_history, job.frame, until, spare.bad_day)
+          and min(spare.expected_day, spare.bad_day) >= min(@plant.spare_minutes, until)
+      }
+    }
+  }
+  // On both days, the frame was solid in each of the spare minutes that the plan had before then.
+  claim if @bad_tank is some(bad) {
+    every job in @jobs {
+      if job.task is :harvest(_) {
+        until = job.span.start - @plant.start
+        from = max(until - @plant.spare_minutes, 0)
+        stayed_solid(@tank.heat_history, job.frame, from, until)
+          and stayed_solid(bad.heat_history, job.frame, from, until)
       }
     }
   }
@@ -269,6 +268,8 @@ fn House.load_departing_boats(edit self) {
 pub fn House.pass_minute(edit self) {
   claim @now == old @now + 1
   claim @tank.has_same_frames_as(old @tank)
+  claim @tank.remembers(old @tank)
+  claim if @bad_tank is some(bad) and old @bad_tank is some(was) { bad.remembers(was) }
 
   @load_departing_boats()
   minute = Span { start: @now, end: @now + 1 }
@@ -280,6 +281,8 @@ pub fn House.pass_minute(edit self) {
 pub fn House.wait_until(edit self, time: Minute) {
   claim @now == max(old @now, time)
   claim @tank.has_same_frames_as(old @tank)
+  claim @tank.remembers(old @tank)
+  claim if @bad_tank is some(bad) and old @bad_tank is some(was) { bad.remembers(was) }
 
   while @now < time { @pass_minute() }
 }
@@ -394,7 +397,26 @@ pub fn House.harvest(edit self, frame: FrameId) {
     bad_day_heat: if edit @bad_tank is some(bad) { bad.lift(frame) } else { none },
   }
 
+  spec until = span.start - @plant.start
+  prove if @bad_tank is some(bad) {
+    harvest.spare is some(spare)
+      and is_solid_run(@tank.heat_history, frame, until, spare.expected_day)
+      and is_solid_run(bad.heat_history, frame, until, spare.bad_day)
+  }
+
   @wait_until(span.end)
+  prove if @bad_tank is some(bad) {
+    harvest.spare is some(spare)
+      and is_solid_run(@tank.heat_history, frame, until, spare.expected_day)
+      and is_solid_run(bad.heat_history, frame, until, spare.bad_day)
+  }
+
+  prove if @bad_tank is some(bad) {
+    from = max(until - @plant.spare_minutes, 0)
+    stayed_solid(@tank.heat_history, frame, from, until)
+      and stayed_solid(bad.heat_history, frame, from, until)
+  }
+
   @shelves[harvest.can].add(fresh_lot(@plant, harvest.blocks, span.end))
   @jobs.push(Job { frame, task: :harvest(harvest), span, brine_c })
 }

@@ -32,6 +32,8 @@ pub type Tank {
   claim @heats.size == @plant.frames.size
   claim every method { identical(@day, old @day) }
   claim @solid_minutes.size == @heats.size and @heat_history.size == @power_history.size
+  claim every method except [run_minute] { identical(@heat_history, old @heat_history) }
+  // The counts are exact.
   claim if @plant.bad_day is not none {
     every id, minutes in @solid_minutes {
       is_solid_run(@heat_history, id, @heat_history.size, minutes)
@@ -48,15 +50,19 @@ pub type Tank {
   }
 
 // The frame was in the brine, with no liquid in it, `elapsed` minutes after the start.
-pub spec fn was_solid(history: [List<Joules?>], frame: Int, elapsed: Int) -> Bool {
+spec fn was_solid(history: [List<Joules?>], frame: Int, elapsed: Int) -> Bool {
   history.get(elapsed) is some(heats) and heats.get(frame) is some(some(heat)) and heat <= 0.0
+}
+
+pub spec fn stayed_solid(history: [List<Joules?>], frame: Int, from: Int, until: Int) -> Bool {
+  every elapsed in from..until { was_solid(history, frame, elapsed) }
 }
 
 // The frame was solid for exactly `minutes` in a row before `until`.
 pub spec fn is_solid_run(history: [List<Joules?>], frame: Int, until: Int, minutes: Int) -> Bool {
   0 <= minutes <= until <= history.size
     and not was_solid(history, frame, until - minutes - 1)
-    and every elapsed in until - minutes..until { was_solid(history, frame, elapsed) }
+    and stayed_solid(history, frame, until - minutes, until)
 }
 
 fn starting_heat(size: Can, contents: Contents, water_c: F64) -> Joules? {
@@ -150,6 +156,13 @@ pub fn Tank.lower_filled(edit self, frame: FrameId) {
 pub spec fn Tank.has_same_frames_as(self, other: Tank) -> Bool {
   @heats.size == other.heats.size
     and every id in 0..@heats.size { (@heats[id] is none) == (other.heats[id] is none) }
+}
+
+// Its history begins with the whole of `earlier`'s.
+pub spec fn Tank.remembers(self, earlier: Tank) -> Bool {
+  earlier.heat_history.size <= @heat_history.size and every at in 0..earlier.heat_history.size {
+    identical(@heat_history[at], earlier.heat_history[at])
+  }
 }
 
 // The brine ends a minute at a weighted mean of its own temperature, the air's and each can's.
