@@ -1,7 +1,9 @@
 // Works through a finished schedule again, with none of the planner's code. It tracks each block by
 // itself, and each can by its thickness of ice, in steps of ten seconds.
+import ./clock { Span }
 import ./house { House }
 import ./plant { Plant }
+import ./tank { Tank }
 
 const step_seconds = 10.0
 
@@ -9,10 +11,26 @@ fn is_dark(plant: Plant, minute: Int) -> Bool {
   plant.power_cuts.any(cut => cut.start <= minute < cut.end)
 }
 
+// The plant as the ice house would enter it, if it expected the bad day.
+fn on_bad_day(plant: Plant) -> Plant {
+  day = plant.bad_day else return plant
+  var worse = plant
+  worse.compressor.cooling_kw = day.compressor.cooling_kw
+  worse.tank.water_c = day.water_c
+  for edit cut in worse.power_cuts {
+    if cut.end <= plant.start { continue }
+    cut = Span { start: cut.start - day.cuts_early_minutes, end: cut.end + day.cuts_late_minutes }
+  }
+
+  worse
+}
+
 pub fn check_hoist(house: House) {
   plant = house.plant
+  worse = on_bad_day(plant)
   for minute in plant.start..house.now {
-    allowed = if plant.hoist.needs_power and is_dark(plant, minute) { 0 } else { 1 }
+    is_cut = is_dark(plant, minute) or is_dark(worse, minute)
+    allowed = if plant.hoist.needs_power and is_cut { 0 } else { 1 }
     expect house.jobs.count(job => job.span.start <= minute < job.span.end) <= allowed
   }
 
@@ -101,10 +119,14 @@ fn ModelCan.step(edit self, brine_c: F64, wall: F64) -> F64 {
   joules
 }
 
+pub fn check_freezing(house: House) {
+  check_freezing_in(house.plant, house, house.tank.kwh())
+  if house.bad_tank is some(bad) { check_freezing_in(on_bad_day(house.plant), house, bad.kwh()) }
+}
+
 // The two models take different steps, so they may differ by half a millimetre of ice, and by 1% of
 // the electricity plus a minute's worth.
-pub fn check_freezing(house: House) {
-  plant = house.plant
+fn check_freezing_in(plant: Plant, house: House, planned_kwh: F64) {
   tank = plant.tank
   brine_j_per_c = tank.brine_litres * 3900.0
   capacity = plant.compressor.cooling_kw * 1000.0 * step_seconds
@@ -118,6 +140,8 @@ pub fn check_freezing(house: House) {
       } else if job.task is not :refill and job.span.start == minute {
         expect can.is_in_brine and can.shell > can.middle() - 0.0005
         can.is_in_brine = false
+      } else if job.task is not :refill and 0 < job.span.start - minute <= plant.spare_minutes {
+        expect can.is_in_brine and can.shell > can.middle() - 0.0005
       }
     }
 
@@ -141,5 +165,40 @@ pub fn check_freezing(house: House) {
     }
   }
 
-  expect (house.tank.kwh() - kwh).abs() <= 0.01 * kwh + plant.compressor.electric_kw / 60.0
+  expect (planned_kwh - kwh).abs() <= 0.01 * kwh + plant.compressor.electric_kw / 60.0
+}
+
+// Does the jobs again in a tank of the program's own, since the second model isn't exact to the
+// minute. Returns how long each harvest's frame had been solid.
+fn solid_times(plant: Plant, house: House) -> List<Int> {
+  var tank = Tank(plant, plant.expected_day()), times = List<Int>()
+  var last_unfrozen = List.filled(plant.frames.size, plant.start - 1)
+  for minute in plant.start..house.now {
+    for job in house.jobs {
+      if job.task is :refill {
+        if job.span.end == minute { tank.lower_filled(job.frame) }
+      } else if job.span.start == minute {
+        expect tank.is_solid(job.frame)
+        unfrozen = last_unfrozen[job.frame]
+        times.push(minute - unfrozen - 1)
+        expect unfrozen < plant.start or minute - unfrozen > plant.spare_minutes
+        _ = tank.lift(job.frame)
+      }
+    }
+
+    for id in 0..plant.frames.size {
+      if not tank.is_solid(id) { last_unfrozen[id] = minute }
+    }
+
+    tank.run_minute(not is_dark(plant, minute))
+  }
+
+  times
+}
+
+pub fn check_spare_minutes(house: House) {
+  spares =
+    house.jobs.filter_map(job => if job.task is :harvest(lifted) { lifted.spare } else { none })
+  expect spares.map(spare => spare.expected_day) == solid_times(house.plant, house)
+  expect spares.map(spare => spare.bad_day) == solid_times(on_bad_day(house.plant), house)
 }

@@ -90,3 +90,12 @@ test "a late refill leaves room for the spare minutes" {
   house = run(made, late)
   expect refills(house) == [unspared - 600] and house.blocks_short() == 0
 }
+
+test "keep-full harvests as soon as the spare minutes allow" {
+  var made = plant_with([:water], [(72, 1)])
+  made.bad_day = Day { ..made.expected_day(), water_c: 35.0 }
+  made.spare_minutes = 20
+  jobs = run(made, Tactics { ..plain, order: :keep_full }).jobs
+  spares = jobs.filter_map(job => if job.task is :harvest(lifted) { lifted.spare } else { none })
+  expect spares.size >= 3 and spares.all(spare => spare.bad_day == 20 and spare.expected_day > 20)
+}

@@ -1,7 +1,7 @@
 import ./audit
 import ./can { Can }
 import ./input
-import ./samples { Sketch, plant_with }
+import ./samples { BadDaySketch, Sketch, plant_with }
 
 const harbor: [u8] = embed "../examples/harbor.json"
 
@@ -91,10 +91,36 @@ test "a second model agrees that each harvest is solid, and on the electricity" 
   for plan in compare(made, small_effort) { audit.check_freezing(plan.house) }
 }
 
-test "every order in the harbor example is filled on a bad day" {
+fn audit_both_days(house: House) {
+  audit.check_hoist(house)
+  audit.check_books(house)
+  audit.check_freezing(house)
+  audit.check_spare_minutes(house)
+}
+
+test "every order in the harbor example is filled on a bad day, and passes the audit" {
   set_time_limit(120s)
   bad_day = `"bad_day": {"cuts_late_minutes": 60, "cooling_kw": 16, "spare_minutes": 15}, "orders"`
   made = input.parse(harbor.replace(`"orders"`, bad_day))
-  expect compare(made).map(plan => plan.house.blocks_short() == 0)
-    == [true, true, true, true, false]
+  plans = compare(made)
+  expect plans.map(plan => plan.house.blocks_short() == 0) == [true, true, true, true, false]
+  for plan in plans { audit_both_days(plan.house) }
+}
+
+test "every plan for a bad day passes the audit on both days" (sketch: Sketch, bad: BadDaySketch) {
+  set_time_limit(120s)
+  var made = sketch.to_plant()
+  made.tank.brine_litres += 500.0  // The audit's simple steps oscillate in a tiny tank.
+  bad.add_to(edit made)
+  for plan in compare(made, small_effort) { audit_both_days(plan.house) }
+}
+
+test "a bad day that's no worse changes no schedule" (sketch: Sketch, order: HarvestOrder) {
+  set_time_limit(120s)
+  made = sketch.to_plant()
+  same = Plant { ..made, bad_day: made.expected_day() }
+  turns = [made, same].map(
+    plant => best_plan(plant, order, 10).house.jobs.map(job => (job.frame, job.span))
+  )
+  expect turns[0] == turns[1]
 }
