@@ -25,7 +25,10 @@ def plant_of(frames, cans, departures, blocks):
 
 
 # A month for 100 frames, with about 1,400 orders that the plant is big enough to fill.
-assert plan_and_check(plant_of(100, 12, [half / 2 for half in range(48, 1440)], 12)) == 0
+month = plant_of(100, 12, [half / 2 for half in range(48, 1440)], 12)
+assert plan_and_check(month) == 0
+bad_day = {"cuts_late_minutes": 30, "cooling_kw": 195, "spare_minutes": 15}
+assert plan_and_check({**month, "bad_day": bad_day}) == 0
 
 for mm, cans, litres, kw, celsius in itertools.product(
     (1, 5000), (1, 10**6), (1, 1e9), (0, 1e6), (-50, -1)
@@ -35,3 +38,5 @@ for mm, cans, litres, kw, celsius in itertools.product(
     extreme["tank"].update(brine_litres=litres, start_c=celsius, setpoint_c=celsius)
     extreme["compressor"]["cooling_kw"] = kw
     plan_and_check(extreme)
+    minutes = dict.fromkeys(["cuts_early_minutes", "cuts_late_minutes", "spare_minutes"], 1440)
+    plan_and_check({**extreme, "bad_day": {**minutes, "cooling_kw": 0, "water_c": 60}})

@@ -31,11 +31,26 @@ def dark_minutes(plant):
     return set().union(*spans)
 
 
+def on_bad_day(plant):
+    """The plant with its cuts stretched."""
+    bad_day = plant.get("bad_day", {})
+    cuts = [
+        {
+            "from": at(minutes=minute(cut["from"]) - bad_day.get("cuts_early_minutes", 0)),
+            "to": at(minutes=minute(cut["to"]) + bad_day.get("cuts_late_minutes", 0)),
+        }
+        for cut in plant["power_cuts"]
+        if cut["to"] > plant["start"]
+    ]
+    return {**plant, "power_cuts": cuts}
+
+
 def check_hoist(plant, end_of_plan, output):
     """Returns each harvest's minute, size and number of blocks."""
     frames = {frame["name"]: frame for frame in plant["frames"]}
     is_empty = {name: frame["holds"] == "empty" for name, frame in frames.items()}
-    stopped = dark_minutes(plant) if plant["hoist"].get("needs_power", True) else set()
+    dark = dark_minutes(plant) | dark_minutes(on_bad_day(plant))
+    stopped = dark if plant["hoist"].get("needs_power", True) else set()
     free_from, harvests = minute(plant["start"]), []
     for start, end_time, job, name, cans, _ in table(output, "HOIST"):
         frame = frames[name]
@@ -82,10 +97,26 @@ def check_store(plant, end_of_plan, harvests, output):
     return short
 
 
-def check_electricity(plant, end_of_plan, output):
+def check_spare_minutes(plant, output):
+    """Each harvest has its row, and only a frame's opening ice can do without the spare minutes."""
+    harvests = [[row[0], row[3]] for row in table(output, "HOIST") if row[2] == "harvest"]
+    rows = table(output, "SPARE MINUTES")
+    assert [row[:2] for row in rows] == harvests
+    untouched = {frame["name"] for frame in plant["frames"] if frame["holds"] == "solid"}
+    for start, name, *days in rows:
+        elapsed = minute(start) - minute(plant["start"])
+        for solid_for in days:
+            if solid_for == "-":
+                assert name in untouched
+            else:
+                assert plant["bad_day"].get("spare_minutes", 0) <= int(solid_for) < elapsed
+        untouched.discard(name)
+
+
+def check_electricity(plant, end_of_plan, section):
     """Each figure is printed to a tenth, so it may be off by half of that."""
     rounding = 0.0501
-    figures = re.findall(r"\d+\.\d", output.split("ELECTRICITY")[1])
+    figures = re.findall(r"\d+\.\d", section)
     total, compressor, agitator, hours = map(float, figures[:4])
     powered_hours = len(set(range(minute(plant["start"]), end_of_plan)) - dark_minutes(plant)) / 60
     electric_kw = plant["compressor"]["electric_kw"]
@@ -133,7 +164,12 @@ def plan_and_check(plant, *options):
     end_of_plan = minute(max([plant["start"], *(order["departs"] for order in plant["orders"])]))
     harvests = check_hoist(plant, end_of_plan, ran.stdout)
     short = check_store(plant, end_of_plan, harvests, ran.stdout)
-    check_electricity(plant, end_of_plan, ran.stdout)
+    electricity = ran.stdout.split("ELECTRICITY")[1:]
+    assert len(electricity) == (2 if "bad_day" in plant else 1)
+    check_electricity(plant, end_of_plan, electricity[0])
+    if "bad_day" in plant:
+        check_spare_minutes(plant, ran.stdout)
+        check_electricity(on_bad_day(plant), end_of_plan, electricity[1])
     check_summary(plant, short, ran.stdout)
     check_ranking(plant, options, ran.stdout)
     assert ran.returncode == (1 if short else 0)

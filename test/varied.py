@@ -64,10 +64,23 @@ def random_plant(rng):
     }
 
 
-for seed in range(100):
+def random_bad_day(rng, plant):
+    choices = {
+        "cuts_early_minutes": [0, 1, 30, 1440],
+        "cuts_late_minutes": [0, 1, 30, 1440],
+        "cooling_kw": [share * plant["compressor"]["cooling_kw"] for share in (0, 0.5, 1)],
+        "water_c": [28, 35, 60],
+        "spare_minutes": [0, 1, 30, 1440],
+    }
+    return {field: rng.choice(values) for field, values in choices.items() if rng.random() < 0.6}
+
+
+for seed in range(150):
     rng = random.Random(seed)
     plant = random_plant(rng)
     options = rng.choice([[], ["--order", rng.choice(ORDERS)]])
+    if seed >= 100:
+        plant["bad_day"] = random_bad_day(rng, plant)
     try:
         plan_and_check(plant, *options)
     except AssertionError:
