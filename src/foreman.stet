@@ -106,8 +106,17 @@ fn Foreman.first_need(self, can: CanId, from: Minute, coming: [FrameId]) -> Need
   none
 }
 
+fn Foreman.has_solid_frame(self, can: CanId) -> Bool {
+  for id, frame in @house.plant.frames {
+    if frame.can == can and @house.tank.is_solid(id) { return true }
+  }
+
+  false
+}
+
 // The boat that a harvest of this size would be for, if it began now.
 fn Foreman.harvest_need(self, can: CanId) -> Need? {
+  if not @has_solid_frame(can) { return none }  // This only saves rehearsing the sales.
   ready = @house.now + @house.plant.hoist.harvest_minutes
   need = try @first_need(can, ready, [])
   if ready >= @harvest_time(need.departs) { need } else { none }

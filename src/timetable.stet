@@ -20,11 +20,12 @@ pub fn Timetable.run(self, plant: Plant) -> House {
 
   claim result.has_finished(plant)
 
-  var house = House(plant), pending = @turns.sorted_by(turn => turn.from)
+  var house = House(plant), pending = @turns.sorted_by(turn => turn.from), due = 0
   while not pending.is_empty() and house.now < plant.end() {
-    due = pending.partition_point(turn => turn.from <= house.now)
+    while pending.get(due) is some(turn) and turn.from <= house.now { due += 1 }
     if pending[..due].find_where(turn => house.can_move(turn.frame)) is some(next) {
       house.move(pending.remove(next).frame)
+      due -= 1
     } else {
       house.pass_minute()
     }
