@@ -14,7 +14,7 @@ None.
    doesn't get is shown as a shortfall.
 6. Cold is never free: the heat of every refill goes into the brine, and the compressor takes out no
    more than its capacity, and nothing in a power cut.
-7. Without a `bad_day`, planning for one changes no answer and takes no time.
+7. Without a `bad_day`, every answer is as it was before there were bad days, and no slower.
 
 ## Other rules
 - The hoist stops in a power cut, unless the file says that it's hand-worked.

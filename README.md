@@ -52,7 +52,7 @@ about ten seconds.
 
 Copy [examples/harbor.json](examples/harbor.json) and change it. Times are written
 `2027-01-08 05:30`. A field with a value in brackets can be left out, and so can `hoist`, `store`,
-`stock` and `power_cuts`. With no file named, the command reads standard input.
+`stock`, `power_cuts` and `bad_day`. With no file named, the command reads standard input.
 
 | Part | Fields |
 |-|-|
@@ -64,8 +64,42 @@ Copy [examples/harbor.json](examples/harbor.json) and change it. Times are writt
 | `cans` | Each size's `name`, inside `width_mm` and `length_mm`, and `depth_mm` of water |
 | `frames` | Each one's `name`, `can` size, number of `cans`, and what it `holds` now (`"empty"`): `"water"`, `"solid"`, or the thickness on each wall, as in `{ "ice_mm": 40 }`, up to half the can's narrow side |
 | `stock` | Ice already in the store: `can`, `blocks`, and when it was `harvested` |
-| `power_cuts` | `from` and `to` |
+| `power_cuts` | `from` and `to`. A cut outside the plan is ignored with no warning, so check its date. |
 | `orders` | `boat`, `departs`, `can` and `blocks`. A boat that wants two sizes has two orders. |
+| `bad_day` | `cuts_early_minutes` (0) and `cuts_late_minutes` (0), by which every cut begins earlier and ends later; `cooling_kw` (the compressor's), no higher than that; `water_c` (the tank's), no lower than that; `spare_minutes` (0). Minutes are whole numbers from 0 to 1440. |
+
+## Planning for a bad day
+
+An ordinary plan may harvest a frame in the minute that it turns solid, so power that comes back late
+leaves liquid cores. To get one schedule that also works on a worse day, describe that day. Add this
+line to examples/harbor.json, above `"orders"`:
+
+    "bad_day": { "cuts_late_minutes": 60, "cooling_kw": 16, "spare_minutes": 15 },
+
+On that day each cut lasts an hour longer, and the compressor removes 16 kW in place of 17 for the same
+electricity. The same jobs are done in the same minutes on both days. A harvest starts only when its
+frame has been solid for 15 minutes on each, and an electric hoist keeps out of the longer cuts. A
+boat goes short rather than get ice that breaks these rules, though here every order is still filled.
+
+The plan takes two or three times as long to make, or more if the bad day makes the orders hard to
+fill. It shows the expected day as usual, and ends with two more sections:
+
+    SPARE MINUTES
+    Harvest           Frame  Expected day  Bad day
+    2027-01-08 06:00  A                 -        -
+    2027-01-08 08:47  B                17       15
+    2027-01-08 14:15  G               211      201
+    ...
+
+    ELECTRICITY ON THE BAD DAY
+    271.0 kWh: 241.7 for the compressor and 29.3 for the agitator.
+    The compressor runs for 32.2 hours.
+    The brine peaks at -3.3 °C and ends at -11.0 °C.
+
+Each row says how long the frame had been solid when its harvest began. `-` means ever since the
+start, and such a frame needn't wait.
+
+**Just these two days are checked.** Any other, even one between them, may leave a liquid core.
 
 ## Harvest orders
 
@@ -86,9 +120,9 @@ then the least electricity, then the fewest hoist jobs. It's the best found, and
 
 Heat leaves through a can's four sides, across the growing shell of ice. The compressor's capacity is
 the same at any brine temperature, and the hoist's own electricity isn't counted. **The model hasn't
-been compared with a real plant, and a plan has no spare time built in.** Time one batch, and lower
-`stirred_w_per_m2_c` or `cooling_kw` if your ice is slower than planned. Lower `still_w_per_m2_c`
-along with the stirred rate, and give both the same value if the tank has no agitator.
+been compared with a real plant, and without a `bad_day` a plan has no spare time built in.** Time one
+batch, and lower `stirred_w_per_m2_c` or `cooling_kw` if your ice is slower than planned. Lower
+`still_w_per_m2_c` along with the stirred rate, and give both the same value if the tank has no agitator.
 
 ### What's proved
 
@@ -100,10 +134,15 @@ are those of the rules in [NOTES.md](NOTES.md).
    harvested only if the model's count of its heat in the tank, in that minute, says that it's solid.
    There's a refill between any two harvests of a frame, and fresh water never counts as ice. A frame
    starts out solid only if it's entered so, or its shells meet.
-   How much heat a can of water holds, and how fast it freezes, is only tested.
+   With a bad day, the frame is solid in that day's tank too, and on both days it was solid in each
+   of the `spare_minutes` before the harvest, or else ever since the start. The spare minutes that
+   the plan records are exact.
+   How much heat a can of water holds, and how fast it freezes, is only tested. So is that a frame
+   which starts with water has each day's own.
 2. **Whole frames.** A harvest takes every can on its frame, and leaves the frame empty.
-3. **One hoist.** Jobs never overlap, and an electric hoist's jobs never overlap a power cut. A job
-   takes its full time, and a frame goes from empty to full, or back, only by a job of its own.
+3. **One hoist.** Jobs never overlap, and an electric hoist's jobs never overlap a power cut, as it's
+   entered or as the bad day stretches it. A job takes its full time, and a frame goes from empty to
+   full, or back, only by a job of its own, on both days at once.
 4. **The books.** For each size, blocks harvested equal blocks sold, stored and melted.
 5. **No false promise.** Every order has a sale, made in the minute that its boat leaves, whose blocks
    loaded and short add up to the order. The boats that leave in any stretch of time load no more
@@ -114,7 +153,8 @@ are those of the rules in [NOTES.md](NOTES.md).
    takes out no more than its capacity, and nothing in a power cut. All that it takes out is counted
    in its running time, which is never longer than the power has been on. The brine's temperature
    changes only by the model's formula for a minute, which counts every can that's in it. A can
-   loses only what that formula passes to the brine.
+   loses only what that formula passes to the brine. All of this holds on the bad day too, with its
+   own cuts and compressor, and a refill has that day's water.
    The claim restates the formula, so that it neither makes nor loses heat is only tested.
 
 Of the five plans, none is short of less ice by weight than the one that's ranked first. A plan's
@@ -123,12 +163,15 @@ shortfall is zero just when every order is filled.
 ### What's only tested
 
 - **Reading and printing.** Tests check that each field reaches the plant, and that boats which leave
-  together keep the file's order. For 100 varied plants, a large one and 32 extreme ones, a script
-  works out the departures and the books from just the file and the printed hoist schedule, and
-  compares every row.
-- **The physics.** Freezing times are compared with Plank's equation and a second simulation. Other
-  tests count every joule, check that heat flows only from warm to cold, and check the kWh.
+  together keep the file's order. For 150 varied plants, a large one and 32 extreme ones, with and
+  without bad days, a script works out the departures and the books from just the file and the
+  printed hoist schedule, and compares every row.
+- **The physics.** Freezing times are compared with Plank's equation and a second simulation, on
+  both days. Other tests count every joule, check that heat flows only from warm to cold, and check
+  the kWh.
 - **The search,** and the rest of the ranking. A shortfall doesn't show that no schedule could fill
   the orders, least of all in a plan of several weeks.
+- **That a plan with no bad day is as it was** (rule 7). Tests keep two such plans word for word, and
+  check that an empty `bad_day` changes no schedule. Its speed was measured by hand.
 - **That the program always finishes without a crash.** It's proved that the planner never asks for a
   job that breaks a rule, but indexes and arithmetic may be checked at run time.
