@@ -15,6 +15,9 @@ None.
 6. Cold is never free: the heat of every refill goes into the brine, and the compressor takes out no
    more than its capacity, and nothing in a power cut.
 7. Without a `bad_day`, every answer is as it was before there were bad days, and no slower.
+8. With `--round N`, every job on the sheet starts at a round time: its minutes past the hour are a
+   multiple of N, whenever the plan starts.
+9. Without `--round`, every answer is as it was before there was that option, and no slower.
 
 ## Other rules
 - The hoist stops in a power cut, unless the file says that it's hand-worked.
@@ -54,3 +57,11 @@ With a `bad_day`:
 - The ranking, the exit code and all but the last two sections are those of the expected day.
 - The input is refused if the bad day's `cooling_kw` is above the compressor's, its `water_c` is below
   the tank's, or its minutes aren't whole numbers from 0 to 1440. As elsewhere, `null` is refused.
+
+With `--round`:
+- N is 5, 10, 15 or 30. Any other value is refused with exit code 2, even one that divides the hour.
+- Only the starts of jobs are round. A job takes as long as before, and the hoist then stands idle until
+  a round time. No time in the file is moved.
+- The plan is made with round times, and isn't rounded afterward, so every figure is for the schedule
+  as it's printed. A boat goes short rather than get ice from a job at any other time.
+- All five harvest orders keep to round times. `keep-full` does each job at the first one that it can.
