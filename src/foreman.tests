@@ -99,3 +99,13 @@ test "keep-full harvests as soon as the spare minutes allow" {
   spares = jobs.filter_map(job => if job.task is :harvest(lifted) { lifted.spare } else { none })
   expect spares.size >= 3 and spares.all(spare => spare.bad_day == 20 and spare.expected_day > 20)
 }
+
+test "keep-full does each job at the first round time that it can" {
+  var made = plant_with([:solid, :solid], [(2, 1)])
+  made.start = 1
+  made.hoist.harvest_minutes = 16
+  made.round_minutes = 15
+  jobs = run(made, Tactics { ..plain, order: :keep_full }).jobs
+  expect jobs.map(job => (job.span.start, job.span.end))
+    == [(15, 31), (45, 61), (75, 85), (90, 100)]
+}

@@ -293,7 +293,9 @@ spec fn House.may_hoist(self, minutes: Int) -> Bool {
   ends = @now + minutes
   is_clear = every cut in @plant.power_cuts { ends <= cut.start or cut.end <= @now }
   is_cut_on_bad_day = @plant.bad_day is some(day) and @plant.is_cut_on(day, @now, ends)
-  ends <= @plant.end() and ((is_clear and not is_cut_on_bad_day) or not @plant.hoist.needs_power)
+  @plant.is_round(@now)
+    and ends <= @plant.end()
+    and ((is_clear and not is_cut_on_bad_day) or not @plant.hoist.needs_power)
 }
 
 pub spec fn House.may_harvest(self, frame: FrameId) -> Bool {
@@ -330,7 +332,9 @@ fn House.always_has_power(self, during: Span) -> Bool {
 
 fn House.can_hoist(self, minutes: Int) -> Bool {
   span = Span { start: @now, end: @now + minutes }
-  span.end <= @plant.end() and (not @plant.hoist.needs_power or @always_has_power(span))
+  @plant.round_up(@now) == @now
+    and span.end <= @plant.end()
+    and (not @plant.hoist.needs_power or @always_has_power(span))
 }
 
 fn House.is_ready(self, frame: FrameId) -> Bool {

@@ -1,4 +1,4 @@
-import ./plant { Day }
+import ./plant { Day, RoundMinutes }
 import ./samples { plant_with }
 
 test "a frame with the thinnest liquid core can't be harvested" {
@@ -176,4 +176,29 @@ test "a frame that began solid has to wait once it's been refilled" {
   while not house.tank.is_solid(0) { house.pass_minute() }
   solid_at = house.now
   expect house.wait_for_harvest(0) == solid_at + 600
+}
+
+// The second plan starts at 23:03 on the last day of 1969, so its minutes are negative.
+test "a job starts only at a round time on the clock, whenever the plan starts" {
+  var made = plant_with([:solid, :empty], [(2, 1)])
+  made.start = each(3, -57)
+  (step, expected): (RoundMinutes, List<Int>) =
+    each((5, [5, 10, 15, 20, 25, 30]), (10, [10, 20, 30]), (15, [15, 30]), (30, [30]))
+  made.round_minutes = step
+  var house = House(made), starts = List<Int>()
+  for past_the_hour in 3..35 {
+    expect house.can_harvest(0) == house.can_refill(1)
+    if house.can_harvest(0) { starts.push(past_the_hour) }
+    house.pass_minute()
+  }
+
+  expect starts == expected
+}
+
+test "a round start still has to leave a job clear of a power cut" {
+  (cut_start, cut_end, begins) = each((10, 31, 0), (9, 30, 30), (9, 31, 60))
+  var made = plant_with([:solid], [(2, 1)])
+  made.power_cuts = [Span { start: cut_start, end: cut_end }]
+  made.round_minutes = 30
+  expect first_harvest(made) == begins
 }

@@ -15,6 +15,9 @@ type JobMinutes = Int where 1 <= it <= 1_000_000
 pub type Margin = Int where 0 <= it <= 1440
 type Hours = Int where 1 <= it <= 1_000_000
 
+// Each of these divides the hour.
+pub type RoundMinutes = Int where it is 5 | 10 | 15 | 30, "has to be 5, 10, 15 or 30"
+
 // Positions in a Plant's lists.
 pub type CanId = Size
 pub type FrameId = Size
@@ -88,6 +91,7 @@ pub data Plant {
   orders: List<Order>,  // In order of departure.
   bad_day: Day? = none,
   spare_minutes: Margin = 0,  // With a bad day, how long a frame must be solid on each of the two.
+  round_minutes: RoundMinutes? = none,  // Jobs start only at multiples of this on the clock.
 }
 
 // Each lot was harvested by the start, and they're listed oldest first.
@@ -110,6 +114,18 @@ pub spec fn Plant.is_in_time_order(self) -> Bool {
 
 // The plan ends when the last boat leaves.
 pub fn Plant.end(self) -> Minute { @orders.last()?.departs else @start }
+
+// With no rounding, every minute is round.
+pub spec fn Plant.is_round(self, time: Minute) -> Bool {
+  if @round_minutes is some(step) { time.floor_mod(60) % step == 0 } else { true }
+}
+
+// The first round time that isn't before `time`.
+pub fn Plant.round_up(self, time: Minute) -> Minute {
+  claim (result == time) == @is_round(time)
+
+  if @round_minutes is some(step) { time.round_up(step) } else { time }
+}
 
 pub fn Plant.expected_day(self) -> Day {
   claim identical(result.compressor, @compressor) and identical(result.water_c, @tank.water_c)
