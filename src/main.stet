@@ -4,6 +4,7 @@ import system
 import ./foreman { HarvestOrder }
 import ./input
 import ./planner
+import ./plant { RoundMinutes }
 import ./report
 
 const exit_shortfall: u8 = 1
@@ -14,9 +15,10 @@ const exit_lost_output: u8 = 3
 data Options {
   file: cli.File?,
   order: HarvestOrder?,  // show this harvest order's plan in place of the best
+  round: RoundMinutes?,  // start every job on a multiple of N minutes: 5, 10, 15 or 30
 }
 
-Options is cli.Cli { file as "FILE", order as "--order" }
+Options is cli.Cli { file as "FILE", order as "--order", round as "--round N" }
 
 fn report_error(exit_code: u8, message: Str) -> u8 {
   io.report(exit_code, "iceplan: {system.unquoted_line(message)}")
@@ -28,7 +30,8 @@ fn main() -> u8 {
     return report_error(exit_bad_input, "{e}")
   }
 
-  plant = input.parse(source) catch e { return report_error(exit_bad_input, e.message) }
+  var plant = input.parse(source) catch e { return report_error(exit_bad_input, e.message) }
+  plant.round_minutes = options.round
   plans = planner.compare(plant)
   order = options.order else plans[0].order
   chosen = plans.first_where(plan => plan.order == order) else panic("each order has a plan")

@@ -6,11 +6,16 @@ const small_plan: [u8] = embed "../test/small.out"
 const every_field: [u8] = embed "../test/every_field.json"
 const every_field_plan: [u8] = embed "../test/every_field.out"
 const bad_day_files = embed "../test/bad_day/"
+const round_files = embed "../test/round/"
 
-fn bad_day_file(name: Str) -> Text {
-  (_, bytes) = bad_day_files.first_where(file => file.0 == name) else panic("no such case")
+fn case_file(files: [(Str, [u8])], name: Str) -> Text {
+  (_, bytes) = files.first_where(file => file.0 == name) else panic("no such case")
   bytes.utf8_lossy()
 }
+
+fn bad_day_file(name: Str) -> Text { case_file(bad_day_files, name) }
+
+fn round_file(name: Str) -> Text { case_file(round_files, name) }
 
 fn with_tool(scene: fn()) {
   scenarios.run(main, autostart: false, files: [("small.json", small.utf8_lossy())], scene)
@@ -122,4 +127,46 @@ test "an empty bad day adds two sections, for the plan that's shown" with scenar
     expect shown.starts_with(run_command(options, input: filled).stdout + "\nSPARE MINUTES\n")
     expect shown.contains("\n\nELECTRICITY ON THE BAD DAY\n{kwh} kWh: ")
   })
+}
+
+test "--round prints a plan whose jobs start at round times" with scenarios {
+  (name, options, exit_code) = each(
+    ("odd_start", "--round 5", 0),
+    ("idle_hoist", "--round 15", 0),
+    ("last_chance", "--round 10", 1),
+    ("bad_day", "--round 30", 0),
+    ("keep_full", "--round 5 --order keep-full", 0),
+  )
+  with_tool(() => {
+    expect run_command(options, input: round_file("{name}.json"))
+      == CommandResult { exit_code, stdout: round_file("{name}.out") }
+  })
+}
+
+test "a boat goes short if no round time is soon enough for it" with scenarios {
+  with_tool(() => {
+    ran = run_command("--round 10", input: round_file("odd_start.json"))
+    expect ran.exit_code == 1 and ran.stdout.lines()[1] == "SHORT by 10 blocks (250 kg)."
+    expect ran.stdout.contains("HOIST SCHEDULE\nNone.\n")
+  })
+}
+
+test "--round refuses any other number of minutes" with scenarios {
+  with_tool(() => {
+    expect run_command("small.json --round {each(0, 1, 20, 60, -5)}") == CommandResult {
+      exit_code: 2,
+      stderr: "iceplan: --round: must be 5, 10, 15 or 30 (see --help)\n",
+    }
+  })
+}
+
+test "--round refuses what isn't a whole number" with scenarios {
+  with_tool(() => {
+    ran = run_command("small.json --round {each("", "five", "5.0", "99999999999999999999")}")
+    expect ran.exit_code == 2 and ran.stdout == "" and ran.stderr.contains("--round")
+  })
+}
+
+test "the help mentions --round" with scenarios {
+  with_tool(() => { expect run_command("--help").stdout.contains("--round N") })
 }

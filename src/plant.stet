@@ -16,7 +16,7 @@ pub type Margin = Int where 0 <= it <= 1440
 type Hours = Int where 1 <= it <= 1_000_000
 
 // Each of these divides the hour.
-pub type RoundMinutes = Int where it is 5 | 10 | 15 | 30, "has to be 5, 10, 15 or 30"
+pub type RoundMinutes = Int where it is 5 | 10 | 15 | 30, "must be 5, 10, 15 or 30"
 
 // Positions in a Plant's lists.
 pub type CanId = Size
