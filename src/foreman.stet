@@ -81,6 +81,11 @@ fn Foreman.harvest_time(self, departs: Minute) -> Minute {
   departs - @house.plant.store.keeps_minutes() * @tactics.lead_percent / 100
 }
 
+// The earliest that a harvest can end, if its frame is ready at `solid_from`.
+fn Foreman.soonest_in_store(self, solid_from: Minute) -> Minute {
+  @house.plant.round_up(solid_from) + @house.plant.hoist.harvest_minutes
+}
+
 // Rehearses the coming sales of one size, to find the first boat that leaves at `from` or later and
 // would be short. The frames in `coming` are counted on too, in that order.
 fn Foreman.first_need(self, can: CanId, from: Minute, coming: [FrameId]) -> Need? {
@@ -90,7 +95,7 @@ fn Foreman.first_need(self, can: CanId, from: Minute, coming: [FrameId]) -> Need
     if order.can != can { continue }
     var lacking = order.blocks - shelf.sell(order.blocks, order.departs)
     while lacking > 0 and coming.get(frames_used) is some(frame) {
-      ready = max(@solid_from[frame], @house.now) + plant.hoist.harvest_minutes
+      ready = @soonest_in_store(max(@solid_from[frame], @house.now))
       if ready > order.departs { break }
       good_until = max(ready, @harvest_time(order.departs)) + plant.store.keeps_minutes()
       shelf.add(Lot { blocks: plant.frames[frame].cans, good_until })
@@ -132,7 +137,7 @@ fn Foreman.refill_need(self, can: CanId) -> Need? {
 
   coming.sort_by(id => @solid_from[id])
   freezing = @ideal_minutes[can] * @tactics.allowance_percent / 100 + plant.spare_minutes
-  ready = @house.now + plant.hoist.refill_minutes + freezing + plant.hoist.harvest_minutes
+  ready = @soonest_in_store(@house.now + plant.hoist.refill_minutes + freezing)
   need = try @first_need(can, ready, coming)
   slack_percent = @tactics.slack_percent else return need
   if need.departs - ready <= @ideal_minutes[can] * slack_percent / 100 { need } else { none }

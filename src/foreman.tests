@@ -109,3 +109,28 @@ test "keep-full does each job at the first round time that it can" {
   expect jobs.map(job => (job.span.start, job.span.end))
     == [(15, 31), (45, 61), (75, 85), (90, 100)]
 }
+
+test "fills nothing for a boat that the wait for a round time would miss" {
+  var made = plant_with([:empty], [(14, 10)])
+  made.compressor.cooling_kw = 1000.0
+  made.round_minutes = 30
+  solid_at = 10 + made.cans[0].minutes_to_freeze(made.cans[0].heat_when_filled(28.0), -12.0, 120.0)
+  expect solid_at % 30 != 0
+  made.orders[0].departs = solid_at.round_up(30) + 10
+  expect run(made, plain).blocks_short() == 0
+
+  made.orders[0].departs -= 1
+  expect refills(run(made, plain)) == []
+}
+
+// The first frame is solid in time for the first boat, but not by a round time, so it's left for
+// the second.
+test "doesn't count on a frame for a boat that the wait for a round time would miss" {
+  var made = plant_with([:water, :empty], [(14, 10), (20, 10)])
+  made.compressor.cooling_kw = 1000.0
+  made.round_minutes = 30
+  solid_at = made.cans[0].minutes_to_freeze(made.cans[0].heat_when_filled(28.0), -12.0, 120.0)
+  made.orders[0].departs = solid_at + 10
+  house = run(made, plain)
+  expect refills(house) == [] and house.sales.map(sale => sale.short) == [10, 0]
+}
