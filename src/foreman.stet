@@ -191,6 +191,7 @@ fn Foreman.longest_unmoved(self) -> FrameId? {
 fn Foreman.next_frame(self) -> FrameId? {
   claim if result is some(frame) { @house.may_move(frame) }
 
+  if not @house.is_at_round_time() { return none }  // This only saves rehearsing the sales.
   plant = @house.plant
   match @tactics.order {
     :next_boat => @first_waiting((id, need) => (need.departs, -plant.frame_milligrams(id)))

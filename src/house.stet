@@ -330,9 +330,11 @@ fn House.always_has_power(self, during: Span) -> Bool {
   }
 }
 
+pub fn House.is_at_round_time(self) -> Bool { @plant.round_up(@now) == @now }
+
 fn House.can_hoist(self, minutes: Int) -> Bool {
   span = Span { start: @now, end: @now + minutes }
-  @plant.round_up(@now) == @now
+  @is_at_round_time()
     and span.end <= @plant.end()
     and (not @plant.hoist.needs_power or @always_has_power(span))
 }
