@@ -1,6 +1,6 @@
 // Works through a finished schedule again, with none of the planner's code. It tracks each block by
 // itself, and each can by its thickness of ice, in steps of ten seconds.
-import ./clock { Span }
+import ./clock { Span, time_of_day }
 import ./house { House }
 import ./plant { Plant }
 import ./tank { Tank }
@@ -42,6 +42,9 @@ pub fn check_hoist(house: House) {
     }
 
     expect job.span.end - job.span.start == minutes
+    if plant.round_minutes is some(step) {
+      expect time_of_day(job.span.start)[3..].to_int() is some(past) and past % step == 0
+    }
   }
 }
 

@@ -1,12 +1,15 @@
 import ./audit
 import ./can { Can }
 import ./input
+import ./plant { RoundMinutes }
 import ./samples { BadDaySketch, Sketch, plant_with }
 
 const harbor: [u8] = embed "../examples/harbor.json"
 
 // Enough for a generated plant to go through every stage of the search.
 const small_effort = 100_000
+
+type PastTheHour = Int where 0 <= it < 60
 
 test "holds back refills that would make the next boat short" {
   made = plant_with([:ice_mm(55), :empty, :empty, :empty], [(5, 10), (40, 30)])
@@ -91,10 +94,14 @@ test "a second model agrees that each harvest is solid, and on the electricity" 
   for plan in compare(made, small_effort) { audit.check_freezing(plan.house) }
 }
 
-fn audit_both_days(house: House) {
+fn audit_plan(house: House) {
   audit.check_hoist(house)
   audit.check_books(house)
   audit.check_freezing(house)
+}
+
+fn audit_both_days(house: House) {
+  audit_plan(house)
   audit.check_spare_minutes(house)
 }
 
@@ -123,4 +130,32 @@ test "a bad day that's no worse changes no schedule" (sketch: Sketch, order: Har
     plant => best_plan(plant, order, 10).house.jobs.map(job => (job.frame, job.span))
   )
   expect turns[0] == turns[1]
+}
+
+test "every order in the harbor example is filled at round times, and passes the audit" {
+  set_time_limit(120s)
+  var made = input.parse(harbor)
+  made.round_minutes = each(5, 10, 15, 30)
+  plans = compare(made)
+  expect plans.map(plan => plan.house.blocks_short() == 0) == [true, true, true, true, false]
+  for plan in plans { audit_plan(plan.house) }
+}
+
+test "every plan with round times passes the audit, whenever it starts" (
+  sketch: Sketch,
+  bad: BadDaySketch?,
+  step: RoundMinutes,
+  minutes_early: PastTheHour,
+) {
+  set_time_limit(120s)
+  var made = sketch.to_plant()
+  made.tank.brine_litres += 500.0  // The audit's simple steps oscillate in a tiny tank.
+  made.round_minutes = step
+  made.start -= minutes_early
+  for edit stock in made.stock { stock.harvested -= minutes_early }
+  if bad is some(day) { day.add_to(edit made) }
+  for plan in compare(made, small_effort) {
+    audit_plan(plan.house)
+    if bad is not none { audit.check_spare_minutes(plan.house) }
+  }
 }
