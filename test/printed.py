@@ -66,6 +66,11 @@ def check_hoist(plant, end_of_plan, output):
     return harvests
 
 
+def check_round_times(step, output):
+    for start, *_ in table(output, "HOIST"):
+        assert int(start[-2:]) % step == 0
+
+
 def check_store(plant, end_of_plan, harvests, output):
     """Returns the number of blocks short."""
     life = 60 * plant.get("store", {}).get("keeps_hours", 12)
@@ -141,11 +146,11 @@ def check_summary(plant, short, output):
     assert verdict == (f"SHORT by {short:,} {noun} ({kg} kg)." if short else "Every order is filled.")
 
 
-def check_ranking(plant, options, output):
+def check_ranking(plant, order, output):
     """Plans are ranked by weight short, electricity and jobs, and the first is shown by default."""
     rows = table(output, "HARVEST ORDERS")
     assert sorted(row[0] for row in rows) == sorted(ORDERS)
-    assert output.splitlines()[0].split()[-1] == (options[1] if options else rows[0][0])
+    assert output.splitlines()[0].split()[-1] == (order or rows[0][0])
 
     # Weights are printed in whole kilograms, so they show a tie only if blocks weigh those too.
     shows_ties = all(block_kg(can).is_integer() for can in plant["cans"])
@@ -171,6 +176,9 @@ def plan_and_check(plant, *options):
         check_spare_minutes(plant, ran.stdout)
         check_electricity(on_bad_day(plant), end_of_plan, electricity[1])
     check_summary(plant, short, ran.stdout)
-    check_ranking(plant, options, ran.stdout)
+    given = dict(zip(options[::2], options[1::2]))
+    check_ranking(plant, given.get("--order"), ran.stdout)
+    if "--round" in given:
+        check_round_times(int(given["--round"]), ran.stdout)
     assert ran.returncode == (1 if short else 0)
     return short
