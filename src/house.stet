@@ -144,6 +144,10 @@ pub type House {
   claim every later in 0..@jobs.size {
     every earlier in 0..later { @jobs[earlier].span.end <= @jobs[later].span.start }
   }
+  // With rounding, every job starts at a round number of minutes past the hour.
+  claim if @plant.round_minutes is some(step) {
+    every job in @jobs { job.span.start.floor_mod(60) % step == 0 }
+  }
   // An electric hoist never works in a power cut.
   claim if @plant.hoist.needs_power {
     every job in @jobs {

@@ -122,7 +122,10 @@ pub spec fn Plant.is_round(self, time: Minute) -> Bool {
 
 // The first round time that isn't before `time`.
 pub fn Plant.round_up(self, time: Minute) -> Minute {
-  claim (result == time) == @is_round(time)
+  claim time <= result and @is_round(result)
+
+  // No chance to start a job is passed over.
+  claim every earlier in time..result { not @is_round(earlier) }
 
   if @round_minutes is some(step) { time.round_up(step) } else { time }
 }
