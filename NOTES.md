@@ -60,8 +60,8 @@ With a `bad_day`:
 
 With `--round`:
 - N is 5, 10, 15 or 30. Any other value is refused with exit code 2, even one that divides the hour.
-- Only the starts of jobs are round. A job takes as long as before, and the hoist then stands idle until
-  a round time. No time in the file is moved.
+- Only the starts of jobs are round. A job takes as long as before, and the hoist then stands idle
+  until a round time. No time in the file is moved.
 - The plan is made with round times, and isn't rounded afterward, so every figure is for the schedule
   as it's printed. A boat goes short rather than get ice from a job at any other time.
 - All five harvest orders keep to round times. `keep-full` does each job at the first one that it can.

@@ -9,6 +9,7 @@ Build it with `stet build`, and then:
     tmp/main examples/small.json
     tmp/main examples/harbor.json                      # two can sizes and two power cuts
     tmp/main examples/harbor.json --order keep-full    # the same days with no planning
+    tmp/main examples/harbor.json --round 15           # every job starts on a quarter hour
 
 The first prints:
 
@@ -67,6 +68,24 @@ Copy [examples/harbor.json](examples/harbor.json) and change it. Times are writt
 | `power_cuts` | `from` and `to`. A cut outside the plan is ignored with no warning, so check its date. |
 | `orders` | `boat`, `departs`, `can` and `blocks`. A boat that wants two sizes has two orders. |
 | `bad_day` | `cuts_early_minutes` (0) and `cuts_late_minutes` (0), by which every cut begins earlier and ends later; `cooling_kw` (the compressor's), no higher than that; `water_c` (the tank's), no lower than that; `spare_minutes` (0). Minutes are whole numbers from 0 to 1440. |
+
+## Round times
+
+For a sheet that's easy to read against a wall clock, add `--round N`, where N is 5, 10, 15 or 30.
+Every job then starts at a multiple of N minutes past the hour, whenever the plan itself starts. With
+`--round 15`, the harbor's schedule begins:
+
+    Start             End    Job      Frame  Cans       Brine °C
+    2027-01-08 06:00  06:10  refill   H      8 x 50kg      -11.0
+    2027-01-08 06:15  06:30  harvest  A      12 x 25kg     -10.1
+    2027-01-08 06:30  06:40  refill   A      12 x 25kg      -9.3
+
+A job takes as long as before, so its End needn't be round, and the times in your file stay as they
+are. The plan is made afresh with round times, so it may have other jobs, and every figure is for the
+schedule as it's printed. That goes for all five harvest orders, and with `--order` or a `bad_day`.
+
+The hoist starts at most one job in N minutes, so a busy plant may be short where it otherwise
+wouldn't be. If so, try a smaller N.
 
 ## Planning for a bad day
 
@@ -157,6 +176,11 @@ are those of the rules in [NOTES.md](NOTES.md).
    own cuts and compressor, and a refill has that day's water.
    The claim restates the formula, so that it neither makes nor loses heat is only tested.
 
+**Round times** (rule 8). In a plan that's made with rounding, every job starts at a multiple of N
+minutes past the hour, under all five harvest orders. All of the above holds for such a plan too.
+That `--round` reaches the planner is only tested, and so is that `keep-full` takes the first round
+time that it can.
+
 Of the five plans, none is short of less ice by weight than the one that's ranked first. A plan's
 shortfall is zero just when every order is filled.
 
@@ -165,13 +189,15 @@ shortfall is zero just when every order is filled.
 - **Reading and printing.** Tests check that each field reaches the plant, and that boats which leave
   together keep the file's order. For 150 varied plants, a large one and 32 extreme ones, with and
   without bad days, a script works out the departures and the books from just the file and the
-  printed hoist schedule, and compares every row.
+  printed hoist schedule, and compares every row. It does so with `--round` for the large one and 60
+  varied ones, and checks each printed start.
 - **The physics.** Freezing times are compared with Plank's equation and a second simulation, on
   both days. Other tests count every joule, check that heat flows only from warm to cold, and check
   the kWh.
 - **The search,** and the rest of the ranking. A shortfall doesn't show that no schedule could fill
   the orders, least of all in a plan of several weeks.
-- **That a plan with no bad day is as it was** (rule 7). Tests keep two such plans word for word, and
-  check that an empty `bad_day` changes no schedule. Its speed was measured by hand.
+- **That a plan with no bad day, or no rounding, is as it was** (rules 7 and 9). Tests keep two plans
+  with neither word for word, and seven with just a bad day. They also check that an empty `bad_day`
+  changes no schedule. The speed was measured by hand.
 - **That the program always finishes without a crash.** It's proved that the planner never asks for a
   job that breaks a rule, but indexes and arithmetic may be checked at run time.
