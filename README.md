@@ -145,44 +145,38 @@ batch, and lower `stirred_w_per_m2_c` or `cooling_kw` if your ice is slower than
 
 ### What's proved
 
-The proofs cover every plan for every file that's accepted. They begin with the plant as it was read,
-and end with the plan before it's printed. None rests on a check of its rule at run time. The numbers
-are those of the rules in [NOTES.md](NOTES.md).
+These rules are proved for every plan that the program can make, under all five harvest orders, with
+or without `--round`. They're numbered as in [NOTES.md](NOTES.md). The proofs are about the model of
+your plant. Reading your file and options, the model's physics and printing the sheet are only tested.
+So is that a plan fills the orders that it could: a plan with no jobs would keep every rule here.
 
 1. **No liquid core.** Ice reaches the store only as opening stock or from a harvest, and a frame is
-   harvested only if the model's count of its heat in the tank, in that minute, says that it's solid.
-   There's a refill between any two harvests of a frame, and fresh water never counts as ice. A frame
-   starts out solid only if it's entered so, or its shells meet.
-   With a bad day, the frame is solid in that day's tank too, and on both days it was solid in each
-   of the `spare_minutes` before the harvest, or else ever since the start. The spare minutes that
-   the plan records are exact.
-   How much heat a can of water holds, and how fast it freezes, is only tested. So is that a frame
-   which starts with water has each day's own.
+   harvested only when it's solid. It's refilled between any two harvests, and fresh water never
+   counts as ice. A frame starts out solid only if you enter it so, or its ice meets in the middle.
+   With a bad day, a harvested frame has been solid on both days for the `spare_minutes`, or else ever
+   since the start, and the plan's counts of spare minutes are exact.
+   It's only tested that a frame which starts with `"water"` has each day's own water temperature.
 2. **Whole frames.** A harvest takes every can on its frame, and leaves the frame empty.
-3. **One hoist.** Jobs never overlap, and an electric hoist's jobs never overlap a power cut, as it's
-   entered or as the bad day stretches it. A job takes its full time, and a frame goes from empty to
-   full, or back, only by a job of its own, on both days at once.
+3. **One hoist.** Jobs never overlap, and each takes its full time. An electric hoist never works in a
+   power cut, even as the bad day stretches it. A frame is filled or emptied only by a job of its own,
+   which is done on both days.
 4. **The books.** For each size, blocks harvested equal blocks sold, stored and melted.
-5. **No false promise.** Every order has a sale, made in the minute that its boat leaves, whose blocks
-   loaded and short add up to the order. The boats that leave in any stretch of time load no more
-   blocks of a size than were harvested by its end and still unmelted at its start. A boat is short
-   only if it took all the blocks of its size that the store counts as unmelted.
-   That the oldest go first, and that none is written off early, is only tested.
-6. **Cold is never free.** The tank runs once for each minute of the plan. In a minute the compressor
-   takes out no more than its capacity, and nothing in a power cut. All that it takes out is counted
-   in its running time, which is never longer than the power has been on. The brine's temperature
-   changes only by the model's formula for a minute, which counts every can that's in it. A can
-   loses only what that formula passes to the brine. All of this holds on the bad day too, with its
-   own cuts and compressor, and a refill has that day's water.
-   The claim restates the formula, so that it neither makes nor loses heat is only tested.
+5. **No false promise.** Every boat loads in the minute that it leaves, and its blocks loaded and
+   short add up to its order. Boats never load more of a size than has been harvested and hasn't
+   melted. A boat is short only if it took every unmelted block of its size on the store's books.
+   It's only tested that the oldest blocks go first, that none is written off early, and that a
+   harvest which ends just as a boat leaves is in time for it.
+6. **Cold is never free.** The compressor takes out no more heat than its capacity, and none in a power
+   cut. All of that heat is counted in its running time, which is never longer than the power has been
+   on. In every minute of the plan, the brine and each can in it change only by the model's formula.
+   The same goes for the bad day, with its own cuts, compressor and refill water.
+   It's only tested that the formula itself neither makes nor loses heat.
 
-**Round times** (rule 8). In a plan that's made with rounding, every job starts at a multiple of N
-minutes past the hour, under all five harvest orders. All of the above holds for such a plan too.
-That `--round` reaches the planner is only tested, and so is that `keep-full` takes the first round
-time that it can.
+**Round times** (rule 8). With `--round N`, every job starts at a multiple of N minutes past the hour.
+It's only tested that `keep-full` takes the first round time that it can.
 
-Of the five plans, none is short of less ice by weight than the one that's ranked first. A plan's
-shortfall is zero just when every order is filled.
+**The ranking.** Of the five plans, the one that's ranked first leaves the boats short of the least ice
+by weight. A plan is 0 blocks short if, and only if, every order is filled.
 
 ### What's only tested
 
@@ -191,13 +185,13 @@ shortfall is zero just when every order is filled.
   without bad days, a script works out the departures and the books from just the file and the
   printed hoist schedule, and compares every row. It does so with `--round` for the large one and 60
   varied ones, and checks each printed start.
-- **The physics.** Freezing times are compared with Plank's equation and a second simulation, on
-  both days. Other tests count every joule, check that heat flows only from warm to cold, and check
-  the kWh.
-- **The search,** and the rest of the ranking. A shortfall doesn't show that no schedule could fill
-  the orders, least of all in a plan of several weeks.
-- **That a plan with no bad day, or no rounding, is as it was** (rules 7 and 9). Tests keep two plans
-  with neither word for word, and seven with just a bad day. They also check that an empty `bad_day`
-  changes no schedule. The speed was measured by hand.
+- **The physics,** such as how much heat a can of water holds and how fast it freezes. Freezing times
+  are compared with Plank's equation and a second simulation, on both days. Other tests count every
+  joule, check that heat flows only from warm to cold, and check the kWh.
+- **The search,** and the rest of the ranking. A plan can be short when another schedule would fill
+  the orders. That can happen with a few frames and two days, and is likelier over several weeks.
+- **That `bad_day` and `--round` change nothing when they're left out** (rules 7 and 9). Tests compare
+  nine plans with saved copies, word for word: two use neither, and seven use only a bad day. They also
+  check that an empty `bad_day` changes no schedule. The speed was measured by hand.
 - **That the program always finishes without a crash.** It's proved that the planner never asks for a
   job that breaks a rule, but indexes and arithmetic may be checked at run time.
