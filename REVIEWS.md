@@ -62,3 +62,79 @@ README.md or NOTES.md names each of these gaps, so none is counted as a bug.
           {"boat": "4", "departs": "2027-01-09 02:30", "can": "c", "blocks": 3},
           {"boat": "5", "departs": "2027-01-09 10:30", "can": "c", "blocks": 5},
           {"boat": "6", "departs": "2027-01-09 12:00", "can": "c", "blocks": 11}]}
+
+## 2027-01-08, at 4b35e2c
+
+One bug was found: a sheet can have harvests that only waste ice. The code hasn't changed since the
+review above, so its bug and its three questions are still open.
+
+### What was tried
+
+- 1,413 small plants, searched for jobs that serve no boat. The sheets that had one were replayed with
+  and without it, in a separate simulation of the same model.
+- 156 plants of the harbor's size, each planned again with one change: a spare frame, a colder store, a
+  hand hoist, one order fewer, or one more a month ahead. Also 117 daily routines, for 4 to 28 days.
+  Some that were filled for 4 days were short over 28. Whether any schedule fills those wasn't settled.
+- 190 plants of up to 12 frames, with up to 100 canoes a day and 4 sizes. The slowest took 7 s.
+- Repeated, split and reordered cuts, repeated and reordered orders, and cans turned sideways.
+- Links, a folder, a slow pipe, closed streams, a full disk, deep nesting, one processor, other ways to
+  write a time or a frame's contents, and names in Akan or that look like parts of the sheet.
+
+### Bugs
+
+**1. The sheet can tell the crew to harvest frames for no boat, and every block then melts.** It's
+rare: 3 of the 1,413 plants had such a harvest. In this one, nothing at all is gained by it.
+
+    {"start": "2027-01-08 06:00", "tank": {"brine_litres": 3000, "start_c": -10, "setpoint_c": -12},
+     "compressor": {"cooling_kw": 8, "electric_kw": 3.5}, "store": {"keeps_hours": 4},
+     "cans": [{"name": "25kg", "width_mm": 150, "length_mm": 250, "depth_mm": 667}],
+     "frames": [{"name": "A", "can": "25kg", "cans": 12, "holds": "water"},
+       {"name": "B", "can": "25kg", "cans": 6},
+       {"name": "C", "can": "25kg", "cans": 20, "holds": "water"},
+       {"name": "D", "can": "25kg", "cans": 12},
+       {"name": "E", "can": "25kg", "cans": 12, "holds": "solid"}],
+     "power_cuts": [{"from": "2027-01-09 16:00", "to": "2027-01-10 04:00"}],
+     "orders": [{"boat": "1", "departs": "2027-01-08 15:00", "can": "25kg", "blocks": 7},
+       {"boat": "2", "departs": "2027-01-08 20:00", "can": "25kg", "blocks": 17},
+       {"boat": "3", "departs": "2027-01-08 22:00", "can": "25kg", "blocks": 11},
+       {"boat": "4", "departs": "2027-01-09 22:00", "can": "25kg", "blocks": 4}]}
+
+- **Right answer:** harvest E, and leave A and C solid in the tank. That's 27 blocks short and
+  103.9 kWh, with 1 job and nothing melted. README.md says that the planner drops single jobs where
+  that helps, and that fewer jobs win a tie. Delete the empty frame B, which the sheet never uses, and
+  the program prints those very figures.
+- **What it did:** it also harvests A at 07:16 and C at 12:34 on the 9th. The only boat left goes at
+  22:00, and the store keeps ice for 4 hours, so all 32 blocks (800 kg) melt. The plan is still 27
+  blocks short and 103.9 kWh, with 3 jobs. All four planned harvest orders show the same figures.
+
+### For the owner to decide
+
+These follow from what README.md or NOTES.md says, so none is counted as a bug.
+
+1. **Should melted ice count against a plan?** The ranking ignores it, so a frame may be thrown away to
+   save a little electricity. In the file above, set `keeps_hours` to 6 and use these lists. The sheet
+   harvests A at 06:00 on the 9th, and all 20 blocks (500 kg) melt. Without that job the boats get the
+   same ice, for 0.8 kWh more. A plan that fills every order was also seen to do this, for 0.1 kWh.
+
+       "frames": [{"name": "A", "can": "25kg", "cans": 20, "holds": "water"},
+         {"name": "B", "can": "25kg", "cans": 6, "holds": "solid"},
+         {"name": "C", "can": "25kg", "cans": 6, "holds": "solid"},
+         {"name": "D", "can": "25kg", "cans": 6, "holds": "water"},
+         {"name": "E", "can": "25kg", "cans": 6, "holds": "water"}],
+       "power_cuts": [{"from": "2027-01-08 22:00", "to": "2027-01-09 06:00"}],
+       "orders": [{"boat": "1", "departs": "2027-01-08 15:00", "can": "25kg", "blocks": 11},
+         {"boat": "2", "departs": "2027-01-08 22:00", "can": "25kg", "blocks": 8},
+         {"boat": "3", "departs": "2027-01-09 19:00", "can": "25kg", "blocks": 5}]
+
+2. **Should the sheet warn that it leaves the tank empty?** Plan examples/harbor.json only as far as
+   the boat at 05:30 on the 9th, and all nine frames end up empty. A new plan from there, for the other
+   five orders, is short by 24 blocks (900 kg). Planned together, they're all filled. NOTES.md has this
+   rule, but README.md doesn't tell the user to enter the following day's boats too.
+3. **Should a trace of thaw stop a solid frame from being harvested?** In examples/small.json, make all
+   three frames `"solid"`, with `start_c` 0, no stock, a hand hoist, a cut from 00:00 to 12:00 on the
+   8th, and one boat for 30 blocks at 07:00. It gets only 10, though the air can melt less than 5 kg of
+   the 750 in the half hour that three harvests take. With `start_c` -0.2 it gets all 30.
+4. **Should an advance order cost this week's boats their ice?** A longer plan is searched less. One
+   more order, for 2 blocks a month ahead, raised the shortfall in 14 of the 156 plants. Four of those
+   had filled every order, and the worst then left a boat on the third day 7 blocks short. A spare empty
+   frame, which a plan could just ignore, raised it in 5, by up to 225 kg.
