@@ -7,6 +7,7 @@ const every_field: [u8] = embed "../test/every_field.json"
 const every_field_plan: [u8] = embed "../test/every_field.out"
 const bad_day_files = embed "../test/bad_day/"
 const round_files = embed "../test/round/"
+const outside_cut_files = embed "../test/outside_cuts/"
 
 fn case_file(files: [(Str, [u8])], name: Str) -> Text {
   (_, bytes) = files.first_where(file => file.0 == name) else panic("no such case")
@@ -169,4 +170,17 @@ test "--round refuses what isn't a whole number" with scenarios {
 
 test "the help mentions --round" with scenarios {
   with_tool(() => { expect run_command("--help").stdout.contains("--round N") })
+}
+
+test "names each power cut that's outside the plan, under the verdict" with scenarios {
+  (name, options, exit_code) = each(
+    ("wrong_year", "", 0),
+    ("edges", "", 1),
+    ("early_start", "", 0),
+    ("wrong_month", "--round 15 --order keep-full", 0),
+  )
+  with_tool(() => {
+    expect run_command(options, input: case_file(outside_cut_files, "{name}.json"))
+      == CommandResult { exit_code, stdout: case_file(outside_cut_files, "{name}.out") }
+  })
 }

@@ -1,5 +1,6 @@
 Ice plan for 2027-01-08 06:00 to 2027-01-08 06:10, by next-boat
 Every order is filled.
+Not used: the power cut from 2027-01-08 02:00 to 2027-01-08 06:00 is outside this plan.
 
 HARVEST ORDERS, BEST FIRST
 Order          Blocks short  kg short  kWh  Hoist jobs  Melted

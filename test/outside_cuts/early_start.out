@@ -1,0 +1,37 @@
+Ice plan for 2027-01-08 06:00 to 2027-01-08 06:11, by next-boat
+Every order is filled.
+Not used: the power cut from 2027-01-08 06:41 to 2027-01-08 09:00 is outside this plan.
+
+HARVEST ORDERS, BEST FIRST
+Order          Blocks short  kg short  kWh  Hoist jobs  Melted
+next-boat                 0         0  0.3           1       0
+rotation                  0         0  0.3           1       0
+biggest-first             0         0  0.3           1       0
+best-fit                  0         0  0.3           1       0
+keep-full                 0         0  0.3           1       0
+
+HOIST SCHEDULE
+Start             End    Job      Frame  Cans       Brine °C
+2027-01-08 06:00  06:10  harvest  A      10 x 25kg     -12.0
+
+DEPARTURES
+Departs           Boat     Can   Ordered  Loaded  Short
+2027-01-08 06:11  Abotare  25kg       10      10      0
+
+BLOCKS
+Can   Harvested  Sold  Stored  Melted
+25kg         10    10       0       0
+
+ELECTRICITY
+0.3 kWh: 0.1 for the compressor and 0.1 for the agitator.
+The compressor runs for 0.0 hours.
+The brine peaks at -12.0 °C and ends at -12.0 °C.
+
+SPARE MINUTES
+Harvest           Frame  Expected day  Bad day
+2027-01-08 06:00  A                 -        -
+
+ELECTRICITY ON THE BAD DAY
+0.2 kWh: 0.1 for the compressor and 0.1 for the agitator.
+The compressor runs for 0.0 hours.
+The brine peaks at -12.0 °C and ends at -12.0 °C.
