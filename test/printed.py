@@ -146,6 +146,16 @@ def check_summary(plant, short, output):
     assert verdict == (f"SHORT by {short:,} {noun} ({kg} kg)." if short else "Every order is filled.")
 
 
+def check_unused_cuts(plant, end_of_plan, output):
+    """Under the verdict, the sheet names every cut that's outside the plan, and no other."""
+    early = plant.get("bad_day", {}).get("cuts_early_minutes", 0)
+    assert output.split("\n\n")[0].splitlines()[2:] == [
+        f"Not used: the power cut from {cut['from']} to {cut['to']} is outside this plan."
+        for cut in plant["power_cuts"]
+        if cut["to"] <= plant["start"] or minute(cut["from"]) - early >= end_of_plan
+    ]
+
+
 def check_ranking(plant, order, output):
     """Plans are ranked by weight short, electricity and jobs, and the first is shown by default."""
     rows = table(output, "HARVEST ORDERS")
@@ -176,6 +186,7 @@ def plan_and_check(plant, *options):
         check_spare_minutes(plant, ran.stdout)
         check_electricity(on_bad_day(plant), end_of_plan, electricity[1])
     check_summary(plant, short, ran.stdout)
+    check_unused_cuts(plant, end_of_plan, ran.stdout)
     given = dict(zip(options[::2], options[1::2]))
     check_ranking(plant, given.get("--order"), ran.stdout)
     if "--round" in given:
