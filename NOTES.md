@@ -14,10 +14,13 @@ None.
    doesn't get is shown as a shortfall.
 6. Cold is never free: the heat of every refill goes into the brine, and the compressor takes out no
    more than its capacity, and nothing in a power cut.
-7. Without a `bad_day`, every answer is as it was before there were bad days, and no slower.
+7. Without a `bad_day`, every answer is as it was before there were bad days, and no slower. Only
+   the rules from 10 on may change one.
 8. With `--round N`, every job on the sheet starts at a round time: its minutes past the hour are a
    multiple of N, whenever the plan starts.
-9. Without `--round`, every answer is as it was before there was that option, and no slower.
+9. Without `--round`, every answer is as it was before there was that option, and no slower. Only
+   the rules from 10 on may change one.
+10. The sheet names every power cut that's outside the plan, and no other.
 
 ## Other rules
 - The hoist stops in a power cut, unless the file says that it's hand-worked.
@@ -25,7 +28,6 @@ None.
 - Ice in the store goes to the boat that leaves first, even if it gets only part of its order. That's
   so only of ice in the store: a solid frame may be kept in the tank for a later boat.
 - The tank isn't left full for orders that haven't come in yet.
-- A power cut that's outside the plan is ignored, with no warning, so its date needs checking.
 - Boats that leave in the same minute load in the order that the file lists them, oldest blocks first.
 - One size of block never stands in for another.
 - A harvest that ends in a boat's minute of departure is in time, and a block still sells in the last
@@ -48,7 +50,8 @@ With a `bad_day`:
 - The same jobs are done in the same minutes on both days. Each day lasts the whole plan, and they
   differ only in the power cuts, the heat that the compressor removes and the water's temperature.
 - Every cut is stretched on the bad day, except one that has ended by the start. So a cut that begins
-  after the last boat leaves does count, if its early start falls inside the plan.
+  after the last boat leaves does count, if its early start is before that boat
+  leaves, even if it's before the start too.
 - A harvest starts only when its frame has been solid, without a break, for `spare_minutes` on each
   day. The count is 0 in the first solid minute, and thawing restarts it. A frame that has been solid
   ever since the start needn't wait on that day.

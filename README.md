@@ -65,9 +65,15 @@ Copy [examples/harbor.json](examples/harbor.json) and change it. Times are writt
 | `cans` | Each size's `name`, inside `width_mm` and `length_mm`, and `depth_mm` of water |
 | `frames` | Each one's `name`, `can` size, number of `cans`, and what it `holds` now (`"empty"`): `"water"`, `"solid"`, or the thickness on each wall, as in `{ "ice_mm": 40 }`, up to half the can's narrow side |
 | `stock` | Ice already in the store: `can`, `blocks`, and when it was `harvested` |
-| `power_cuts` | `from` and `to`. A cut outside the plan is ignored with no warning, so check its date. |
+| `power_cuts` | `from` and `to`. A cut that's outside the plan is named on the sheet, as below. |
 | `orders` | `boat`, `departs`, `can` and `blocks`. A boat that wants two sizes has two orders. |
 | `bad_day` | `cuts_early_minutes` (0) and `cuts_late_minutes` (0), by which every cut begins earlier and ends later; `cooling_kw` (the compressor's), no higher than that; `water_c` (the tank's), no lower than that; `spare_minutes` (0). Minutes are whole numbers from 0 to 1440. |
+
+A power cut is outside the plan if it has ended by the start, or begins as the last boat leaves or
+later, unless its early start on the bad day reaches the plan. It changes neither the plan nor the
+exit code. The sheet names it under the verdict, so that you can check its date:
+
+    Not used: the power cut from 2026-01-08 18:00 to 2026-01-08 22:00 is outside this plan.
 
 ## Round times
 

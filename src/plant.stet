@@ -160,6 +160,15 @@ pub fn Plant.has_power_on(self, day: Day, during: Span) -> Bool {
   })
 }
 
+// The cut has ended by the start, or doesn't begin before the last boat leaves on either day.
+pub fn Plant.is_outside(self, cut: Span) -> Bool {
+  // A cut is outside just when it takes none of the plan's minutes, even on the bad day.
+  claim result
+    != Plant { ..self, power_cuts: [cut] }.is_cut_on(@bad_day else @expected_day(), @start, @end())
+
+  cut.end <= @start or @end() <= cut.start - (@bad_day?.cuts_early_minutes else 0)
+}
+
 pub fn Plant.frame_milligrams(self, frame: FrameId) -> Int {
   @cans[@frames[frame].can].milligrams() * @frames[frame].cans
 }

@@ -3,6 +3,7 @@ import unicode { Align }
 import ./clock { date_and_time, time_of_day }
 import ./house { House }
 import ./planner { Plan }
+import ./plant { Plant }
 import ./tank { Tank }
 
 type Row = List<Text>
@@ -28,6 +29,17 @@ fn solid_for(minutes: Int, elapsed: Int) -> Text {
   if minutes == elapsed { "-" } else { "{minutes}" }
 }
 
+fn unused_cuts(plant: Plant) -> Text {
+  var lines = ""
+  for cut in plant.power_cuts {
+    if not plant.is_outside(cut) { continue }
+    period = "{date_and_time(cut.start)} to {date_and_time(cut.end)}"
+    lines.add("Not used: the power cut from {period} is outside this plan.\n")
+  }
+
+  lines
+}
+
 fn summary(plan: Plan) -> Text {
   house = plan.house
   verdict = if house.blocks_short() == 0 {
@@ -37,7 +49,7 @@ fn summary(plan: Plan) -> Text {
   }
 
   period = "{date_and_time(house.plant.start)} to {date_and_time(house.now)}"
-  "Ice plan for {period}, by {plan.order.label}\n{verdict}\n"
+  "Ice plan for {period}, by {plan.order.label}\n{verdict}\n{unused_cuts(house.plant)}"
 }
 
 fn comparison(plans: [Plan]) -> Text {
