@@ -1,5 +1,6 @@
 // Decides what the hoist does next, by following one set of tactics from the start to the last
 // boat.
+import cost
 import ./clock { Minute }
 import ./house { House }
 import ./plant { CanId, FrameId, OrderId, Plant }
@@ -89,6 +90,12 @@ fn Foreman.soonest_in_store(self, solid_from: Minute) -> Minute {
 // Rehearses the coming sales of one size, to find the first boat that leaves at `from` or later and
 // would be short. The frames in `coming` are counted on too, in that order.
 fn Foreman.first_need(self, can: CanId, from: Minute, coming: [FrameId]) -> Need? {
+  // This runs in every minute, so it mustn't go through the store again for each order.
+  claim if can < @house.shelves.size {
+    cost.steps()
+      <= 10 * (@house.plant.orders.size + @house.shelves[can].lots.size + coming.size + 1)
+  }
+
   plant = @house.plant
   var shelf = copy @house.shelves[can], frames_used = 0
   for order in plant.orders[@house.sales.size..] {
