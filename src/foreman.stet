@@ -97,17 +97,34 @@ fn Foreman.first_need(self, can: CanId, from: Minute, coming: [FrameId]) -> Need
   }
 
   plant = @house.plant
-  var shelf = copy @house.shelves[can], frames_used = 0
-  for order in plant.orders[@house.sales.size..] {
+  stored = @house.shelves[can].lots
+
+  // The oldest blocks go first, so only one lot at a time is partly sold.
+  var lot = Lot { blocks: 0, good_until: @house.now }, lots_used = 0, frames_used = 0
+  for at, order in plant.orders[@house.sales.size..] {
+    invariant lots_used <= stored.size and frames_used <= coming.size
+    invariant cost.steps() <= at + lots_used + frames_used
+
     if order.can != can { continue }
-    var lacking = order.blocks - shelf.sell(order.blocks, order.departs)
-    while lacking > 0 and coming.get(frames_used) is some(frame) {
-      ready = @soonest_in_store(max(@solid_from[frame], @house.now))
-      if ready > order.departs { break }
-      good_until = max(ready, @harvest_time(order.departs)) + plant.store.keeps_minutes()
-      shelf.add(Lot { blocks: plant.frames[frame].cans, good_until })
-      lacking -= shelf.sell(lacking, order.departs)
-      frames_used += 1
+    var lacking = order.blocks - lot.sell(order.blocks, order.departs)
+    while lacking > 0 {
+      invariant lots_used <= stored.size and frames_used <= coming.size
+      invariant cost.steps() <= at + 1 + lots_used + frames_used
+      decreases stored.size + coming.size - lots_used - frames_used
+
+      if stored.get(lots_used) is some(next) {
+        lot = next
+        lots_used += 1
+      } else {
+        frame = coming.get(frames_used) else break
+        ready = @soonest_in_store(max(@solid_from[frame], @house.now))
+        if ready > order.departs { break }
+        good_until = max(ready, @harvest_time(order.departs)) + plant.store.keeps_minutes()
+        lot = Lot { blocks: plant.frames[frame].cans, good_until }
+        frames_used += 1
+      }
+
+      lacking -= lot.sell(lacking, order.departs)
     }
 
     if lacking > 0 and order.departs >= from {

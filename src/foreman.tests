@@ -1,6 +1,6 @@
 import ./clock { Span }
 import ./plant { Day }
-import ./samples { plant_with }
+import ./samples { Sketch, plant_with }
 
 const plain = Tactics { order: :next_boat, max_freezing: 99 }
 
@@ -133,4 +133,45 @@ test "doesn't count on a frame for a boat that the wait for a round time would m
   made.orders[0].departs = solid_at + 10
   house = run(made, plain)
   expect refills(house) == [] and house.sales.map(sale => sale.short) == [10, 0]
+}
+
+// Rehearses the sales on a copy of the real shelf.
+fn need_on_shelf(foreman: Foreman, can: CanId, from: Minute, coming: [FrameId]) -> Need? {
+  house = foreman.house
+  var shelf = copy house.shelves[can], waiting = coming.reversed()
+  for order in house.plant.orders[house.sales.size..].filter(order => order.can == can) {
+    var lacking = order.blocks - shelf.sell(order.blocks, order.departs)
+    while lacking > 0 and waiting.last() is some(frame) {
+      ready = foreman.soonest_in_store(max(foreman.solid_from[frame], house.now))
+      if ready > order.departs { break }
+      harvested = max(ready, foreman.harvest_time(order.departs))
+      good_until = harvested + house.plant.store.keeps_minutes()
+      shelf.add(Lot { blocks: house.plant.frames[frame].cans, good_until })
+      lacking -= shelf.sell(lacking, order.departs)
+      _ = waiting.pop()
+    }
+
+    if lacking > 0 and order.departs >= from {
+      return Need { departs: order.departs, blocks: lacking }
+    }
+  }
+
+  none
+}
+
+test "the rehearsal finds the same need as the store's own books" (sketch: Sketch) {
+  made = sketch.to_plant()
+  frames: List<FrameId> = List.filled_by(made.frames.size, id => id)
+  var foreman = Foreman(made, plain)
+  while foreman.house.now < made.end() {
+    for can in 0..made.cans.size {
+      coming = frames.filter(id => made.frames[id].can == can)
+      for from in [foreman.house.now, foreman.house.now + 10 * 60] {
+        expect foreman.first_need(can, from, coming) == need_on_shelf(foreman, can, from, coming)
+      }
+    }
+
+    if foreman.next_frame() is some(frame) { foreman.move(frame) }
+    foreman.house.wait_until(foreman.house.now + 30)
+  }
 }

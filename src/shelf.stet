@@ -4,6 +4,13 @@ import ./clock { Minute }
 // Blocks from one harvest. They can be sold up to and including the minute `good_until`.
 pub data Lot { blocks: Size, good_until: Minute }
 
+// Returns how many blocks were sold.
+pub fn Lot.sell(edit self, wanted: Size, now: Minute) -> Size {
+  taken = if now <= @good_until { min(wanted, @blocks) } else { 0 }
+  @blocks -= taken
+  taken
+}
+
 pub type Shelf {
   pub readonly lots: List<Lot> = [],  // Oldest first.
   pub readonly harvested: Int = 0,
