@@ -8,6 +8,7 @@ const every_field_plan: [u8] = embed "../test/every_field.out"
 const bad_day_files = embed "../test/bad_day/"
 const round_files = embed "../test/round/"
 const outside_cut_files = embed "../test/outside_cuts/"
+const unsold_files = embed "../test/unsold/"
 
 fn case_file(files: [(Str, [u8])], name: Str) -> Text {
   (_, bytes) = files.first_where(file => file.0 == name) else panic("no such case")
@@ -182,5 +183,23 @@ test "names each power cut that's outside the plan, under the verdict" with scen
   with_tool(() => {
     expect run_command(options, input: case_file(outside_cut_files, "{name}.json"))
       == CommandResult { exit_code, stdout: case_file(outside_cut_files, "{name}.out") }
+  })
+}
+
+test "leaves a frame in the tank unless a boat loads a block from it" with scenarios {
+  set_time_limit(120s)
+  (name, exit_code) = each(("no_gain", 1), ("saves_kwh", 1), ("one_block_sold", 0))
+  with_tool(() => {
+    expect run_command("", input: case_file(unsold_files, "{name}.json"))
+      == CommandResult { exit_code, stdout: case_file(unsold_files, "{name}.out") }
+  })
+}
+
+test "harvests no frame just for its blocks to melt" with scenarios {
+  set_time_limit(120s)
+  (name, books) = each(("two_frames", "25kg 12 12 0 0"), ("melts_500kg", "25kg 18 17 1 0"))
+  with_tool(() => {
+    shown = run_command("", input: case_file(unsold_files, "{name}.json")).stdout
+    expect shown.lines().any(line => line.words().list().join(" ") == books)
   })
 }

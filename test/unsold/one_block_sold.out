@@ -1,0 +1,28 @@
+Ice plan for 2027-01-08 06:00 to 2027-01-08 06:20, by next-boat
+Every order is filled.
+
+HARVEST ORDERS, BEST FIRST
+Order          Blocks short  kg short  kWh  Hoist jobs  Melted
+next-boat                 0         0  0.7           2       0
+rotation                  0         0  0.7           2       0
+biggest-first             0         0  0.7           2       0
+best-fit                  0         0  0.7           2       0
+keep-full                 0         0  0.7           2       0
+
+HOIST SCHEDULE
+Start             End    Job      Frame  Cans       Brine °C
+2027-01-08 06:00  06:10  harvest  A      10 x 25kg     -12.0
+2027-01-08 06:10  06:20  harvest  B      10 x 25kg     -12.0
+
+DEPARTURES
+Departs           Boat     Can   Ordered  Loaded  Short
+2027-01-08 06:20  Abotare  25kg       11      11      0
+
+BLOCKS
+Can   Harvested  Sold  Stored  Melted
+25kg         20    11       9       0
+
+ELECTRICITY
+0.7 kWh: 0.5 for the compressor and 0.2 for the agitator.
+The compressor runs for 0.1 hours.
+The brine peaks at -12.0 °C and ends at -12.0 °C.
