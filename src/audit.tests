@@ -48,18 +48,25 @@ pub fn check_hoist(house: House) {
   }
 }
 
+// When a block was harvested, and by which job unless it's opening stock.
+data Block { made: Int, job: Size? }
+
 pub fn check_books(house: House) {
   plant = house.plant
   life = plant.store.keeps_hours * 60
+  var unsold = List<Size>()
   for can, shelf in house.shelves {
-    var blocks = List<Int>()  // When each one was harvested.
+    var blocks = List<Block>()
     for stock in plant.stock.filter(lot => lot.can == can) {
-      blocks.grow_by(stock.blocks, stock.harvested)
+      blocks.grow_by(stock.blocks, Block { made: stock.harvested, job: none })
     }
 
-    for job in house.jobs {
+    for at, job in house.jobs {
       frame = plant.frames[job.frame]
-      if frame.can == can and job.task is not :refill { blocks.grow_by(frame.cans, job.span.end) }
+      if frame.can == can and job.task is not :refill {
+        blocks.grow_by(frame.cans, Block { made: job.span.end, job: at })
+        unsold.push(at)
+      }
     }
 
     expect shelf.harvested == blocks.size
@@ -67,17 +74,19 @@ pub fn check_books(house: House) {
       if order.can != can { continue }
       var loaded = 0
       while loaded < order.blocks {
-        oldest = blocks.find_where(made => made <= order.departs <= made + life) else break
-        _ = blocks.remove(oldest)
+        oldest = blocks.find_where(block => 0 <= order.departs - block.made <= life) else break
+        if blocks.remove(oldest).job is some(job) { unsold.retain(at => at != job) }
         loaded += 1
       }
 
       expect house.sales[id].blocks == loaded and house.sales[id].short == order.blocks - loaded
     }
 
-    expect shelf.melted == blocks.count(made => made + life < house.now)
+    expect shelf.melted == blocks.count(block => block.made + life < house.now)
     expect shelf.stored() == blocks.size - shelf.melted
   }
+
+  expect house.unsold_harvests() == unsold.sorted()
 }
 
 // Lengths are in metres.

@@ -119,6 +119,18 @@ fn repair(plant: Plant, take best: House, trials: Int) -> House {
   best
 }
 
+// The same plan, but for one job and that frame's next. Other jobs wait if they have to.
+fn without_cycle(plant: Plant, house: House, job: Size) -> House {
+  from plant
+  proved require plant.is_in_time_order()
+
+  claim result.has_finished(plant)
+
+  var timetable = Timetable(house)
+  timetable.drop_cycle(job)
+  timetable.run(plant)
+}
+
 // Leaves out the jobs that the plan is better without, such as a refill whose ice is never sold.
 fn trim(plant: Plant, take best: House, trials: Int) -> House {
   proved require best.has_finished(plant)
@@ -127,9 +139,7 @@ fn trim(plant: Plant, take best: House, trials: Int) -> House {
 
   for job in reverse max(best.jobs.size - trials, 0)..best.jobs.size {
     if job >= best.jobs.size { continue }  // An earlier drop may have taken others with it.
-    var timetable = Timetable(best)
-    timetable.drop_cycle(job)
-    candidate = timetable.run(plant)
+    candidate = without_cycle(plant, best, job)
     if cost(candidate) < cost(best) { best = candidate }
   }
 
@@ -140,6 +150,13 @@ fn best_plan(plant: Plant, order: HarvestOrder, trials: Int) -> Plan {
   proved require plant.is_in_time_order()
 
   claim result.house.has_finished(plant)
+
+  // Some boat loads a block from every harvest, unless the boats would get less ice without it.
+  claim if order != :keep_full {
+    every job in result.house.unsold_harvests() {
+      without_cycle(plant, result.house, job).milligrams_short() > result.house.milligrams_short()
+    }
+  }
 
   var search = Search(plant, order, trials)
 
