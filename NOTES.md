@@ -21,6 +21,8 @@ None.
 9. Without `--round`, every answer is as it was before there was that option, and no slower. Only
    the rules from 10 on may change one.
 10. The sheet names every power cut that's outside the plan, and no other.
+11. Under the four planned harvest orders, some boat loads a block from every harvest, unless the
+    boats would get less ice by weight without it. Saving electricity is no reason to keep one.
 
 ## Other rules
 - The hoist stops in a power cut, unless the file says that it's hand-worked.
@@ -34,6 +36,8 @@ None.
   minute of its life in the store.
 - The store has room for any number of blocks. Opening stock counts as harvested in the books, and
   ice that's still in the tank isn't in them.
+- To see whether the boats need an unsold harvest, it's left out along with its frame's next refill,
+  and any other job that then can't start on time waits until it can.
 - A harvested frame waits empty, out of the brine, until its refill.
 - No job starts that a power cut would interrupt, or that would end after the last boat leaves.
 - Power cuts may overlap. A cut also stops the agitator, which otherwise always runs.

@@ -141,6 +141,10 @@ For the first four, the planner also searches for when to hold back refills and 
 moves or drops single jobs where that helps. The best plan is the one with the fewest kilograms short,
 then the least electricity, then the fewest hoist jobs. It's the best found, and a better one may exist.
 
+Under those four, some boat loads at least one block from every harvest, unless the boats would get
+less ice by weight without it. Ice that no boat needs stays in the tank, even if lifting it would save
+electricity.
+
 ## How far to trust it
 
 Heat leaves through a can's four sides, across the growing shell of ice. The compressor's capacity is

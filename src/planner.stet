@@ -146,6 +146,33 @@ fn trim(plant: Plant, take best: House, trials: Int) -> House {
   best
 }
 
+// Leaves out a harvest that no boat loads from, if there's one that the boats can do without. Its
+// refill goes too, unless the plan is better with that frame left solid in the tank.
+fn without_waste(plant: Plant, house: House) -> House? {
+  from plant
+  proved require plant.is_in_time_order()
+
+  claim if result is some(leaner) { leaner.has_finished(plant) }
+  claim if result is none {
+    every job in house.unsold_harvests() {
+      without_cycle(plant, house, job).milligrams_short() > house.milligrams_short()
+    }
+  }
+
+  for job in reverse house.unsold_harvests() {
+    var leaner = without_cycle(plant, house, job)
+    frame = house.jobs[job].frame
+    if house.jobs[..job].find_last_where(earlier => earlier.frame == frame) is some(refill) {
+      unfilled = without_cycle(plant, house, refill)
+      if cost(unfilled) <= cost(leaner) { leaner = unfilled }
+    }
+
+    if leaner.milligrams_short() <= house.milligrams_short() { return leaner }
+  }
+
+  none
+}
+
 fn best_plan(plant: Plant, order: HarvestOrder, trials: Int) -> Plan {
   proved require plant.is_in_time_order()
 
@@ -167,7 +194,11 @@ fn best_plan(plant: Plant, order: HarvestOrder, trials: Int) -> Plan {
   // later change would have served.
   search.tune(:least_shortfall)
   search.tune(:least_cost)
-  Plan { order, house: trim(plant, repair(plant, search.best, trials), trials) }
+  var house = trim(plant, repair(plant, search.best, trials), trials)
+
+  // This takes as many trials as it needs, and may cost electricity.
+  while without_waste(plant, house) is some(leaner) { house = leaner }
+  Plan { order, house }
 }
 
 // The weight of ice that was ordered and not loaded.
