@@ -215,3 +215,13 @@ test "an unsold harvest stays if a boat would be short without it" {
   expect full.blocks_short() == 0 and full.unsold_harvests() == [0]
   expect without_waste(made, full) is none
 }
+
+test "an order a month ahead takes no ice from the harbor example's boats" {
+  set_time_limit(120s)
+  advance =
+    `"orders": [{"boat": "Abotare", "departs": "2027-02-08 05:00", "can": "25kg", "blocks": 2},`
+  raised = harbor.replace(`"can": "50kg", "blocks": 12`, `"can": "50kg", "blocks": 20`)
+  best = compare(input.parse(raised.replace(`"orders": [`, advance)))[0].house
+  expect best.blocks_short() == 0
+  audit_plan(best)
+}
