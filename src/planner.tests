@@ -1,7 +1,7 @@
 import ./audit
 import ./can { Can }
 import ./input
-import ./plant { RoundMinutes }
+import ./plant { Order, RoundMinutes }
 import ./samples { BadDaySketch, Sketch, plant_with }
 
 const harbor: [u8] = embed "../examples/harbor.json"
@@ -224,4 +224,45 @@ test "an order a month ahead takes no ice from the harbor example's boats" {
   best = compare(input.parse(raised.replace(`"orders": [`, advance)))[0].house
   expect best.blocks_short() == 0
   audit_plan(best)
+}
+
+// What the boats for the first `orders` orders go without.
+fn milligrams_short_of(house: House, orders: Size) -> Int {
+  house.sales[..orders].sum(sale => sale.short * house.plant.cans[sale.can].milligrams())
+}
+
+// `alone` has the plans that were made without the later orders.
+fn check_early_boats(plans: [Plan], alone: [Plan]) {
+  early = alone[0].house.sales.size
+  for at, plan in plans {
+    if plan.order == :keep_full { continue }
+    short = milligrams_short_of(plan.house, early)
+    expect alone.any(other => other.order == plan.order and short <= other.house.milligrams_short())
+    if at == 0 { expect short <= alone[0].house.milligrams_short() }
+  }
+}
+
+test "orders that come a week or more after a boat cost the earlier boats no ice" (
+  sketch: Sketch,
+  later: Sketch,
+  bad: BadDaySketch?,
+  step: RoundMinutes?,
+) {
+  set_time_limit(120s)
+  var early = sketch.to_plant()
+  early.tank.brine_litres += 500.0  // The audit's simple steps oscillate in a tiny tank.
+  early.round_minutes = step
+  if bad is some(day) { day.add_to(edit early) }
+  if early.orders.is_empty() { return }
+
+  var whole = copy early
+  orders = later.to_plant().orders
+  for order in orders {
+    departs = early.end() + 7 * 24 * 60 + order.departs - orders[0].departs
+    whole.orders.push(Order { ..order, departs })
+  }
+
+  plans = compare(whole, small_effort)
+  check_early_boats(plans, compare(early, small_effort))
+  audit_plan(plans[0].house)
 }
