@@ -1,9 +1,8 @@
-// Decides what the hoist does next, by following one set of tactics from the start to the last
-// boat.
+// Decides what the hoist does next, by following one set of tactics until the last boat leaves.
 import cost
 import ./clock { Minute }
 import ./house { House }
-import ./plant { CanId, FrameId, OrderId, Plant }
+import ./plant { CanId, FrameId, OrderId }
 import ./shelf { Lot }
 
 // Which frame gets the hoist when several are waiting for it. `keep_full` makes all the ice that it
@@ -44,10 +43,8 @@ type Foreman {
   last_moved: List<Minute>,
 }
 
-fn Foreman.new(plant: Plant, take tactics: Tactics) -> Foreman {
-  proved require plant.is_in_time_order()
-
-  house = House(plant)
+fn Foreman.new(take house: House, take tactics: Tactics) -> Foreman {
+  plant = house.plant
   coldest_c = min(plant.tank.setpoint_c, plant.tank.start_c)
   wall = plant.tank.stirred_w_per_m2_c
   too_long = plant.end() - plant.start + 1
@@ -60,7 +57,7 @@ fn Foreman.new(plant: Plant, take tactics: Tactics) -> Foreman {
       too_long,
     )
   )
-  var solid_from = List.filled(plant.frames.size, plant.start)
+  var solid_from = List.filled(plant.frames.size, house.now)
   for id, frame in plant.frames {
     heat = tank.heats[id] else continue
     if tank.is_solid(id) { continue }
@@ -68,13 +65,9 @@ fn Foreman.new(plant: Plant, take tactics: Tactics) -> Foreman {
     solid_from[id] += freezing + plant.spare_minutes
   }
 
-  Foreman {
-    tactics,
-    house,
-    ideal_minutes,
-    solid_from,
-    last_moved: List.filled(plant.frames.size, plant.start),
-  }
+  var last_moved = List.filled(plant.frames.size, plant.start)
+  for job in house.jobs { last_moved[job.frame] = job.span.end }
+  Foreman { tactics, house, ideal_minutes, solid_from, last_moved }
 }
 
 // The earliest that a harvest for a boat may end.
@@ -236,15 +229,14 @@ fn Foreman.move(edit self, frame: FrameId) {
   @solid_from[frame] = @house.now + @ideal_minutes[plant.frames[frame].can] + plant.spare_minutes
 }
 
-// Returns the house as it stands when the last boat has left.
-pub fn run(plant: Plant, tactics: Tactics) -> House {
-  from plant
-  proved require plant.is_in_time_order()
+// Carries on from `opening`, and returns the house as it stands when the last boat has left.
+pub fn run(take opening: House, tactics: Tactics) -> House {
+  from opening
 
-  claim result.has_finished(plant)
+  claim result.has_finished(opening.plant)
 
-  var foreman = Foreman(plant, tactics)
-  while foreman.house.now < plant.end() {
+  var foreman = Foreman(opening, tactics)
+  while foreman.house.now < foreman.house.plant.end() {
     if foreman.next_frame() is some(frame) {
       foreman.move(frame)
     } else {

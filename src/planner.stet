@@ -36,25 +36,24 @@ fn Goal.prefers(self, candidate: House, best: House) -> Bool {
 
 // Changes one thing at a time, and keeps each change that brings it nearer its goal.
 type Search {
-  plant: read Plant,
+  opening: House,
   tactics: Tactics,
   best: House,
   trials_left: Int,
   goal: Goal = :least_shortfall,
 }
-  claim @best.has_finished(@plant)
+  claim @best.has_finished(@opening.plant)
 
-fn Search.new(plant: Plant, order: HarvestOrder, trials: Int) -> Search {
-  proved require plant.is_in_time_order()
-
-  tactics = Tactics { order, max_freezing: plant.frames.size }
-  Search { plant, tactics, best: foreman.run(plant, tactics), trials_left: trials }
+fn Search.new(take opening: House, order: HarvestOrder, trials: Int) -> Search {
+  tactics = Tactics { order, max_freezing: opening.plant.frames.size }
+  best = foreman.run(opening, tactics)
+  Search { opening, tactics, best, trials_left: trials }
 }
 
 fn Search.try_tactics(edit self, take tactics: Tactics) {
   if @trials_left == 0 or tactics == @tactics { return }
   @trials_left -= 1
-  house = foreman.run(@plant, tactics)
+  house = foreman.run(@opening, tactics)
   if @goal.prefers(house, @best) {
     @best = house
     @tactics = tactics
@@ -67,7 +66,7 @@ fn Search.tune_timing(edit self) {
     @try_tactics(Tactics { ..@tactics, allowance_percent })
   }
 
-  frames = @plant.frames.size
+  frames = @opening.plant.frames.size
   for idle in 0..frames by frames / 10 + 1 {
     @try_tactics(Tactics { ..@tactics, max_freezing: frames - idle })
   }
@@ -78,7 +77,8 @@ fn Search.tune_timing(edit self) {
 
 // Tries keeping warm cans out of the brine before each boat that's short.
 fn Search.add_pauses(edit self) {
-  for id, order in @plant.orders {
+  for id, order in @opening.plant.orders {
+    if id < @opening.sales.size { continue }
     for hours in [3, 6, 12, 24] {
       if @best.sales[id].short == 0 { break }
       var tactics = @tactics
@@ -90,7 +90,7 @@ fn Search.add_pauses(edit self) {
 
 fn Search.tune(edit self, goal: Goal) {
   @goal = goal
-  while goal == :least_cost or @best.blocks_short() > 0 {
+  while goal == :least_cost or @best.blocks_short() > @opening.blocks_short() {
     before = cost(@best)
     @tune_timing()
     @add_pauses()
@@ -100,17 +100,17 @@ fn Search.tune(edit self, goal: Goal) {
 
 // Tactics apply to the whole plan, so they miss what only one boat needs. This changes single jobs
 // at random, and goes on from any change that does no harm, since it often takes several to help.
-fn repair(plant: Plant, take best: House, trials: Int) -> House {
-  proved require best.has_finished(plant)
+fn repair(take opening: House, take best: House, trials: Int) -> House {
+  proved require best.has_finished(opening.plant)
 
-  claim result.has_finished(plant)
+  claim result.has_finished(opening.plant)
 
   var rng = random.new(1), current = best
   for _ in 0..min(trials, max_repairs) {
-    if best.blocks_short() == 0 { break }
-    var timetable = Timetable(current)
-    timetable.change_at_random(current, edit rng)
-    candidate = timetable.run(plant)
+    if best.blocks_short() == opening.blocks_short() { break }
+    var timetable = Timetable(current.jobs[opening.jobs.size..])
+    timetable.change_at_random(opening, current, edit rng)
+    candidate = timetable.run(opening)
     if candidate.milligrams_short() > best.milligrams_short() { continue }
     if candidate.milligrams_short() < best.milligrams_short() { best = candidate }
     current = candidate
@@ -120,26 +120,25 @@ fn repair(plant: Plant, take best: House, trials: Int) -> House {
 }
 
 // The same plan, but for one job and that frame's next. Other jobs wait if they have to.
-fn without_cycle(plant: Plant, house: House, job: Size) -> House {
-  from plant
-  proved require plant.is_in_time_order()
+fn without_cycle(take opening: House, house: House, job: Size) -> House {
+  from opening
 
-  claim result.has_finished(plant)
+  claim result.has_finished(opening.plant)
 
-  var timetable = Timetable(house)
-  timetable.drop_cycle(job)
-  timetable.run(plant)
+  var timetable = Timetable(house.jobs[opening.jobs.size..])
+  timetable.drop_cycle(job - opening.jobs.size)
+  timetable.run(opening)
 }
 
 // Leaves out the jobs that the plan is better without, such as a refill whose ice is never sold.
-fn trim(plant: Plant, take best: House, trials: Int) -> House {
-  proved require best.has_finished(plant)
+fn trim(take opening: House, take best: House, trials: Int) -> House {
+  proved require best.has_finished(opening.plant)
 
-  claim result.has_finished(plant)
+  claim result.has_finished(opening.plant)
 
-  for job in reverse max(best.jobs.size - trials, 0)..best.jobs.size {
+  for job in reverse max(best.jobs.size - trials, opening.jobs.size)..best.jobs.size {
     if job >= best.jobs.size { continue }  // An earlier drop may have taken others with it.
-    candidate = without_cycle(plant, best, job)
+    candidate = without_cycle(opening, best, job)
     if cost(candidate) < cost(best) { best = candidate }
   }
 
@@ -155,15 +154,15 @@ fn without_waste(plant: Plant, house: House) -> House? {
   claim if result is some(leaner) { leaner.has_finished(plant) }
   claim if result is none {
     every job in house.unsold_harvests() {
-      without_cycle(plant, house, job).milligrams_short() > house.milligrams_short()
+      without_cycle(House(plant), house, job).milligrams_short() > house.milligrams_short()
     }
   }
 
   for job in reverse house.unsold_harvests() {
-    var leaner = without_cycle(plant, house, job)
+    var leaner = without_cycle(House(plant), house, job)
     frame = house.jobs[job].frame
     if house.jobs[..job].find_last_where(earlier => earlier.frame == frame) is some(refill) {
-      unfilled = without_cycle(plant, house, refill)
+      unfilled = without_cycle(House(plant), house, refill)
       if cost(unfilled) <= cost(leaner) { leaner = unfilled }
     }
 
@@ -173,19 +172,19 @@ fn without_waste(plant: Plant, house: House) -> House? {
   none
 }
 
-fn best_plan(plant: Plant, order: HarvestOrder, trials: Int) -> Plan {
-  proved require plant.is_in_time_order()
-
-  claim result.house.has_finished(plant)
+// Plans what happens after `opening`.
+fn best_plan(take opening: House, order: HarvestOrder, trials: Int) -> Plan {
+  claim result.house.has_finished(opening.plant)
 
   // Some boat loads a block from every harvest, unless the boats would get less ice without it.
   claim if order != :keep_full {
     every job in result.house.unsold_harvests() {
-      without_cycle(plant, result.house, job).milligrams_short() > result.house.milligrams_short()
+      without_cycle(House(opening.plant), result.house, job).milligrams_short()
+        > result.house.milligrams_short()
     }
   }
 
-  var search = Search(plant, order, trials)
+  var search = Search(opening, order, trials)
 
   // This one is the yardstick, which shows what happens with no planning.
   if order == :keep_full { return Plan { order, house: search.best } }
@@ -194,10 +193,10 @@ fn best_plan(plant: Plant, order: HarvestOrder, trials: Int) -> Plan {
   // later change would have served.
   search.tune(:least_shortfall)
   search.tune(:least_cost)
-  var house = trim(plant, repair(plant, search.best, trials), trials)
+  var house = trim(opening, repair(opening, search.best, trials), trials)
 
   // This takes as many trials as it needs, and may cost electricity.
-  while without_waste(plant, house) is some(leaner) { house = leaner }
+  while without_waste(opening.plant, house) is some(leaner) { house = leaner }
   Plan { order, house }
 }
 
@@ -229,7 +228,7 @@ pub fn compare(plant: Plant, effort: Int = default_effort) -> List<Plan> {
   }
 
   trials = effort / ((plant.end() - plant.start + 1) * (plant.frames.size + 1))
-  var plans = parallel.map(HarvestOrder.all, order => best_plan(plant, order, trials))
+  var plans = parallel.map(HarvestOrder.all, order => best_plan(House(plant), order, trials))
   rank(edit plans)
   plans
 }

@@ -14,7 +14,7 @@ type PastTheHour = Int where 0 <= it < 60
 fn kept_full(plant: Plant) -> House {
   from plant
 
-  foreman.run(plant, Tactics { order: :keep_full, max_freezing: plant.frames.size })
+  foreman.run(House(plant), Tactics { order: :keep_full, max_freezing: plant.frames.size })
 }
 
 test "holds back refills that would make the next boat short" {
@@ -60,14 +60,14 @@ test "plans with no frames, or no orders" {
 test "repair delays the one refill that makes a boat short" {
   var made = plant_with([:water, :empty], [(15, 2), (20, 2)])
   made.store.keeps_hours = 2
-  hasty = foreman.run(made, Tactics { order: :next_boat, max_freezing: 2 })
-  expect hasty.blocks_short() == 2 and repair(made, hasty, max_repairs).blocks_short() == 0
+  hasty = foreman.run(House(made), Tactics { order: :next_boat, max_freezing: 2 })
+  expect hasty.blocks_short() == 2 and repair(House(made), hasty, max_repairs).blocks_short() == 0
 }
 
 test "trimming leaves only the jobs that the orders need" {
   made = plant_with([:empty, :empty, :empty], [(30, 15)])
   full = kept_full(made)
-  trimmed = trim(made, full, 100)
+  trimmed = trim(House(made), full, 100)
   expect (full.jobs.size, trimmed.jobs.size, trimmed.blocks_short()) == (9, 4, 0)
 }
 
@@ -133,7 +133,7 @@ test "a bad day that's no worse changes no schedule" (sketch: Sketch, order: Har
   made = sketch.to_plant()
   same = Plant { ..made, bad_day: made.expected_day() }
   turns = [made, same].map(
-    plant => best_plan(plant, order, 10).house.jobs.map(job => (job.frame, job.span))
+    plant => best_plan(House(plant), order, 10).house.jobs.map(job => (job.frame, job.span))
   )
   expect turns[0] == turns[1]
 }
@@ -265,4 +265,15 @@ test "orders that come a week or more after a boat cost the earlier boats no ice
   plans = compare(whole, small_effort)
   check_early_boats(plans, compare(early, small_effort))
   audit_plan(plans[0].house)
+}
+
+test "a search from partway through keeps what's done, and fills the later orders" {
+  made = plant_with([:solid, :empty], [(1, 15), (40, 20)])
+  var opening = House(made)
+  if opening.can_harvest(0) { opening.harvest(0) }
+  opening.wait_until(2 * 60)
+  house = best_plan(opening, each(HarvestOrder.next_boat, :rotation), 100).house
+  expect house.jobs[0] == opening.jobs[0] and house.jobs[1].span.start >= opening.now
+  expect house.sales.map(sale => sale.short) == [5, 0]
+  audit_plan(house)
 }

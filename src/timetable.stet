@@ -1,7 +1,7 @@
 // A schedule that can be changed one job at a time, and run again.
 import random { Rng }
 import ./clock { Minute }
-import ./house { House }
+import ./house { House, Job }
 import ./plant { CanId, FrameId, Plant }
 
 // A frame is moved as soon as it can be, but not before `from`. A frame that isn't solid yet holds
@@ -10,18 +10,18 @@ data Turn { frame: FrameId, from: Minute }
 
 pub type Timetable { turns: List<Turn> }
 
-pub fn Timetable.new(house: House) -> Timetable {
-  Timetable { turns: house.jobs.map(job => Turn { frame: job.frame, from: job.span.start }) }
+pub fn Timetable.new(jobs: [Job]) -> Timetable {
+  Timetable { turns: jobs.map(job => Turn { frame: job.frame, from: job.span.start }) }
 }
 
-pub fn Timetable.run(self, plant: Plant) -> House {
-  from plant
-  proved require plant.is_in_time_order()
+// Carries on from `opening` until the last boat has left.
+pub fn Timetable.run(self, take opening: House) -> House {
+  from opening
 
-  claim result.has_finished(plant)
+  claim result.has_finished(opening.plant)
 
-  var house = House(plant), pending = @turns.sorted_by(turn => turn.from), due = 0
-  while not pending.is_empty() and house.now < plant.end() {
+  var house = opening, pending = @turns.sorted_by(turn => turn.from), due = 0
+  while not pending.is_empty() and house.now < house.plant.end() {
     while pending.get(due) is some(turn) and turn.from <= house.now { due += 1 }
     if pending[..due].find_where(turn => house.can_move(turn.frame)) is some(next) {
       house.move(pending.remove(next).frame)
@@ -53,26 +53,28 @@ fn random_frame(plant: Plant, can: CanId, edit rng: Rng) -> FrameId? {
 }
 
 // Gives a frame two more turns, before the departure of a boat that's short in `house`.
-fn Timetable.add_cycle(edit self, house: House, edit rng: Rng) {
+fn Timetable.add_cycle(edit self, opening: House, house: House, edit rng: Rng) {
   plant = house.plant
-  short = rng.weighted(house.sales.map(sale => F64(sale.short))) else return
-  order = plant.orders[short]
+  gone = opening.sales.size
+  short = rng.weighted(house.sales[gone..].map(sale => F64(sale.short))) else return
+  order = plant.orders[gone + short]
   frame = random_frame(plant, order.can, edit rng) else return
   second = order.departs - plant.hoist.harvest_minutes - rng.below(plant.store.keeps_minutes())
   @turns.push(Turn { frame, from: second - rng.below(48 * 60) })
   @turns.push(Turn { frame, from: second })
 }
 
-// Drops, adds or moves some work. `house` shows how the timetable turned out before the change.
-pub fn Timetable.change_at_random(edit self, house: House, edit rng: Rng) {
-  if @turns.is_empty() { return @add_cycle(house, edit rng) }
+// Drops, adds or moves some work. `house` shows how the timetable turned out before the change,
+// when it was run from `opening`.
+pub fn Timetable.change_at_random(edit self, opening: House, house: House, edit rng: Rng) {
+  if @turns.is_empty() { return @add_cycle(opening, house, edit rng) }
   at = rng.below(@turns.size)
   match rng.below(6) {
     0 => @drop_cycle(at)
-    1 => @add_cycle(house, edit rng)
+    1 => @add_cycle(opening, house, edit rng)
     2 => {
       @drop_cycle(at)
-      @add_cycle(house, edit rng)
+      @add_cycle(opening, house, edit rng)
     }
     3 => @turns[at].from += rng.between(-30, 30)
     else => @turns[at].from += rng.between(-6 * 60, 4 * 60)

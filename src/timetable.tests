@@ -3,13 +3,14 @@ import ./samples { Sketch, plant_with }
 
 test "an unchanged timetable repeats its schedule" (sketch: Sketch, order: HarvestOrder) {
   made = sketch.to_plant()
-  house = foreman.run(made, Tactics { order, max_freezing: made.frames.size })
-  again = Timetable(house).run(made)
+  house = foreman.run(House(made), Tactics { order, max_freezing: made.frames.size })
+  again = Timetable(house.jobs).run(House(made))
   expect again.jobs == house.jobs and again.sales == house.sales
 }
 
 test "a turn waits for its frame to be solid, and lets later turns go ahead" {
   made = plant_with([:ice_mm(60), :solid], [(10, 20)])
-  house = Timetable { turns: [Turn { frame: 0, from: 0 }, Turn { frame: 1, from: 5 }] }.run(made)
+  house =
+    Timetable { turns: [Turn { frame: 0, from: 0 }, Turn { frame: 1, from: 5 }] }.run(House(made))
   expect house.jobs.map(job => job.frame) == [1, 0] and house.jobs[0].span.start == 5
 }
