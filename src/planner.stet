@@ -110,8 +110,7 @@ fn repair(take opening: House, take best: House, trials: Int) -> House {
     if best.blocks_short() == opening.blocks_short() { break }
     var timetable = Timetable(current.jobs[opening.jobs.size..])
     timetable.change_at_random(opening, current, edit rng)
-    candidate = timetable.run(opening)
-    if candidate.milligrams_short() > best.milligrams_short() { continue }
+    candidate = timetable.run_within(copy opening, best.milligrams_short()) else continue
     if candidate.milligrams_short() < best.milligrams_short() { best = candidate }
     current = candidate
   }

@@ -20,8 +20,18 @@ pub fn Timetable.run(self, take opening: House) -> House {
 
   claim result.has_finished(opening.plant)
 
+  @run_within(opening, i128.max_value()) else panic("no shortfall is over that limit")
+}
+
+// The same, but gives up as soon as the boats are short of more than `milligrams`.
+pub fn Timetable.run_within(self, take opening: House, milligrams: i128) -> House? {
+  from opening
+
+  claim if result is some(house) { house.has_finished(opening.plant) }
+
   var house = opening, pending = @turns.sorted_by(turn => turn.from), due = 0
-  while not pending.is_empty() and house.now < house.plant.end() {
+  while house.now < house.plant.end() {
+    gone = house.sales.size
     while pending.get(due) is some(turn) and turn.from <= house.now { due += 1 }
     if pending[..due].find_where(turn => house.can_move(turn.frame)) is some(next) {
       house.move(pending.remove(next).frame)
@@ -29,10 +39,12 @@ pub fn Timetable.run(self, take opening: House) -> House {
     } else {
       house.pass_minute()
     }
+
+    if house.sales.size > gone and house.milligrams_short() > milligrams { return none }
   }
 
   house.finish()
-  house
+  if house.milligrams_short() > milligrams { none } else { house }
 }
 
 // Removes a turn and the same frame's next one, so that its later harvests stay harvests.

@@ -6,6 +6,11 @@ test "an unchanged timetable repeats its schedule" (sketch: Sketch, order: Harve
   house = foreman.run(House(made), Tactics { order, max_freezing: made.frames.size })
   again = Timetable(house.jobs).run(House(made))
   expect again.jobs == house.jobs and again.sales == house.sales
+
+  // It's given up only if it's over the limit.
+  short = house.milligrams_short()
+  expect Timetable(house.jobs).run_within(House(made), short)?.jobs == house.jobs
+  expect Timetable(house.jobs).run_within(House(made), short - 1) is none
 }
 
 test "a turn waits for its frame to be solid, and lets later turns go ahead" {
