@@ -1,7 +1,11 @@
 # Notes
 
 ## Open questions
-None.
+- Should `keep-full` be shown if it ranks first but gives the boats before a week's gap less ice than
+  they'd get without the later orders? It is, since rule 12 covers only the planned harvest orders,
+  and the ranking was to stay as it is.
+- Which gives way if leaving out an unsold harvest would move ice from the boats before such a gap to
+  later ones? Rule 11 does: the harvest stays, as the earlier boats would get less ice without it.
 
 ## Rules that must always hold
 1. A block with a liquid core never fills an order. With a bad day, no printed harvest has a liquid
@@ -23,6 +27,8 @@ None.
 10. The sheet names every power cut that's outside the plan, and no other.
 11. Under the four planned harvest orders, some boat loads a block from every harvest, unless the
     boats would get less ice by weight without it. Saving electricity is no reason to keep one.
+12. Orders beyond the first gap of seven days or more between two boats never cost the earlier boats
+    ice, by their total weight, under each of the four planned harvest orders.
 
 ## Other rules
 - The hoist stops in a power cut, unless the file says that it's hand-worked.
@@ -49,6 +55,10 @@ None.
   cans are checked for repeats. Capitals count.
 - The same input always gives the same plan. A longer or larger plan is searched less thoroughly,
   since the ice house plans a few days ahead.
+- The wait for the first boat isn't a gap under rule 12, and the boats between two gaps aren't protected
+  from later ones.
+- A planned order that ranks first gives the boats before the gap as much ice as the best of the five
+  plans for them alone. To do so, it may follow another harvest order until they've left.
 
 With a `bad_day`:
 - The same jobs are done in the same minutes on both days. Each day lasts the whole plan, and they

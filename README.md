@@ -75,6 +75,16 @@ exit code. The sheet names it under the verdict, so that you can check its date:
 
     Not used: the power cut from 2026-01-08 18:00 to 2026-01-08 22:00 is outside this plan.
 
+## Orders far ahead
+
+A longer plan is searched less thoroughly. But where seven days or more pass between one boat and the
+next, the boats before the first such gap are together short of no more weight than if the later
+orders weren't in the file. That goes for each harvest order but `keep-full`, and with `--round` or a
+`bad_day`. **A nearer order can still change what earlier boats get.**
+
+If the earlier boats would be short, they're also planned by themselves. That can double the time, or
+triple it for a plant of dozens of frames that's far short of its orders.
+
 ## Round times
 
 For a sheet that's easy to read against a wall clock, add `--round N`, where N is 5, 10, 15 or 30.

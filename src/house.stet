@@ -473,8 +473,14 @@ pub fn House.blocks_short(self) -> Int {
   @sales.sum(sale => sale.short)
 }
 
-pub fn House.milligrams_short(self) -> i128 {
-  @sales.sum(sale => i128(sale.short) * i128(@plant.cans[sale.can].milligrams()))
+fn House.milligrams_short_in(self, sales: [Sale]) -> i128 {
+  sales.sum(sale => i128(sale.short) * i128(@plant.cans[sale.can].milligrams()))
+}
+
+pub fn House.milligrams_short(self) -> i128 { @milligrams_short_in(@sales) }
+
+pub fn House.early_milligrams_short(self) -> i128 {
+  @milligrams_short_in(@sales.first_items(@plant.early_orders()))
 }
 
 pub fn House.kg_short(self) -> F64 { F64(@milligrams_short()) / 1e6 }

@@ -144,6 +144,12 @@ fn trim(take opening: House, take best: House, trials: Int) -> House {
   best
 }
 
+// The boats get less ice in `changed`, or the early boats do.
+fn loses_ice(changed: House, house: House) -> Bool {
+  changed.milligrams_short() > house.milligrams_short()
+    or changed.early_milligrams_short() > house.early_milligrams_short()
+}
+
 // Leaves out a harvest that no boat loads from, if there's one that the boats can do without. Its
 // refill goes too, unless the plan is better with that frame left solid in the tank.
 fn without_waste(plant: Plant, house: House) -> House? {
@@ -153,7 +159,7 @@ fn without_waste(plant: Plant, house: House) -> House? {
   claim if result is some(leaner) { leaner.has_finished(plant) }
   claim if result is none {
     every job in house.unsold_harvests() {
-      without_cycle(House(plant), house, job).milligrams_short() > house.milligrams_short()
+      loses_ice(without_cycle(House(plant), house, job), house)
     }
   }
 
@@ -162,10 +168,10 @@ fn without_waste(plant: Plant, house: House) -> House? {
     frame = house.jobs[job].frame
     if house.jobs[..job].find_last_where(earlier => earlier.frame == frame) is some(refill) {
       unfilled = without_cycle(House(plant), house, refill)
-      if cost(unfilled) <= cost(leaner) { leaner = unfilled }
+      if not loses_ice(unfilled, house) and cost(unfilled) <= cost(leaner) { leaner = unfilled }
     }
 
-    if leaner.milligrams_short() <= house.milligrams_short() { return leaner }
+    if not loses_ice(leaner, house) { return leaner }
   }
 
   none
@@ -178,8 +184,7 @@ fn best_plan(take opening: House, order: HarvestOrder, trials: Int) -> Plan {
   // Some boat loads a block from every harvest, unless the boats would get less ice without it.
   claim if order != :keep_full {
     every job in result.house.unsold_harvests() {
-      without_cycle(House(opening.plant), result.house, job).milligrams_short()
-        > result.house.milligrams_short()
+      loses_ice(without_cycle(House(opening.plant), result.house, job), result.house)
     }
   }
 
@@ -197,6 +202,72 @@ fn best_plan(take opening: House, order: HarvestOrder, trials: Int) -> Plan {
   // This takes as many trials as it needs, and may cost electricity.
   while without_waste(opening.plant, house) is some(leaner) { house = leaner }
   Plan { order, house }
+}
+
+fn trials_for(plant: Plant, effort: Int) -> Int {
+  effort / ((plant.end() - plant.start + 1) * (plant.frames.size + 1))
+}
+
+// One for each harvest order, as `HarvestOrder.all` lists them.
+fn best_plans(plant: Plant, effort: Int) -> List<Plan> {
+  proved require plant.is_in_time_order()
+
+  claim every plan in result { plan.house.has_finished(plant) }
+  claim result.size == HarvestOrder.all.size
+
+  parallel.map(HarvestOrder.all, order => best_plan(House(plant), order, trials_for(plant, effort)))
+}
+
+// The house just after the early boats have left, with the jobs of a plan for them `alone`.
+fn after_early_boats(plant: Plant, alone: House) -> House {
+  from plant
+  proved require plant.is_in_time_order()
+
+  claim identical(result.plant, plant)
+
+  var house = House(plant)
+  for job in alone.jobs {
+    house.wait_until(job.span.start)
+    if not house.can_move(job.frame) { panic("later orders don't change what the hoist can do") }
+    house.move(job.frame)
+  }
+
+  house.wait_until(alone.now + 1)
+  house
+}
+
+// The yardstick is never planned again, so it doesn't count.
+fn Plan.leaves_early_boats_short(self, by_over: i128) -> Bool {
+  @order != :keep_full and @house.early_milligrams_short() > by_over
+}
+
+// A long plan gets few trials, so it may serve the early boats worse than a plan for them alone. If
+// it does, that plan's jobs are settled, and only the rest is searched again.
+fn protect_early_boats(plant: Plant, edit plans: List<Plan>, effort: Int) {
+  from plant
+  proved require plant.is_in_time_order()
+  proved require plans.size == HarvestOrder.all.size
+  proved require every plan in plans { plan.house.has_finished(plant) }
+
+  claim every plan in plans { plan.house.has_finished(plant) }
+  claim plans.size == HarvestOrder.all.size
+
+  if not plans.any(plan => plan.leaves_early_boats_short(0)) { return }
+  early = Plant { ..copy plant, orders: copy plant.orders[..plant.early_orders()] }
+  alone = best_plans(early, effort)
+  trials = trials_for(plant, effort) / 2  // These all go to the later boats.
+  plans = parallel.map(HarvestOrder.all, order => {
+    (plan, own) = (plans[Int(order)], alone[Int(order)].house)
+    if not plan.leaves_early_boats_short(own.milligrams_short()) { return plan }
+    best_plan(after_early_boats(plant, own), order, trials)
+  })
+
+  // The plan that's ranked first is the one that's shown, so it has to match the best of them.
+  best = alone.min_by(plan => cost(plan.house)) else panic("each order has a plan")
+  while plans.find_min_by(plan => cost(plan.house)) is some(first)
+      and plans[first].leaves_early_boats_short(best.house.milligrams_short()) {
+    plans[first] = best_plan(after_early_boats(plant, best.house), plans[first].order, trials)
+  }
 }
 
 // The weight of ice that was ordered and not loaded.
@@ -226,8 +297,8 @@ pub fn compare(plant: Plant, effort: Int = default_effort) -> List<Plan> {
     milligrams_missed(result[0].house) <= milligrams_missed(plan.house)
   }
 
-  trials = effort / ((plant.end() - plant.start + 1) * (plant.frames.size + 1))
-  var plans = parallel.map(HarvestOrder.all, order => best_plan(House(plant), order, trials))
+  var plans = best_plans(plant, effort)
+  if plant.early_orders() < plant.orders.size { protect_early_boats(plant, edit plans, effort) }
   rank(edit plans)
   plans
 }

@@ -277,3 +277,24 @@ test "a search from partway through keeps what's done, and fills the later order
   expect house.sales.map(sale => sale.short) == [5, 0]
   audit_plan(house)
 }
+
+test "the early boats end at the first gap of seven days between two boats" {
+  (hours, early) = each(([1, 1, 169, 400], 2), ([1, 168, 169, 400], 3), ([200, 201, 202, 203], 4))
+  var made = plant_with([], hours.map(hour => (hour, 1)))
+  expect made.early_orders() == early
+  if early == 2 {
+    made.orders[2].departs -= 1
+    expect made.early_orders() == 3
+  }
+}
+
+// Rotation leaves the second boat short with or without the later ones, but serves those best.
+test "a plan isn't ranked first at the early boats' cost" {
+  var whole = plant_with([:solid, :solid, :solid], [(1, 20), (2, 5), (172, 15), (174, 30)])
+  whole.frames[0].cans = 5
+  whole.frames[1].cans = 20
+  whole.hoist.harvest_minutes = 60
+  whole.store.keeps_hours = 2
+  early = Plant { ..copy whole, orders: copy whole.orders[..2] }
+  check_early_boats(compare(whole, small_effort), compare(early, small_effort))
+}

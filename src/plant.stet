@@ -1,7 +1,7 @@
 // The ice house and what's asked of it. None of this changes while a plan is made.
 import json { Json }
 import ./can { Can, Millimetres }
-import ./clock { Minute, Span }
+import ./clock { Minute, Span, minutes_per_day }
 
 // These ranges are far wider than any real plant. They keep the arithmetic finite.
 pub type Blocks = Int where 1 <= it <= 1_000_000
@@ -114,6 +114,18 @@ pub spec fn Plant.is_in_time_order(self) -> Bool {
 
 // The plan ends when the last boat leaves.
 pub fn Plant.end(self) -> Minute { @orders.last()?.departs else @start }
+
+// How many of the orders are for the early boats, which are those before the first gap of a week or
+// more between one boat and the next. With no such gap, they all are.
+pub fn Plant.early_orders(self) -> Size {
+  claim result <= @orders.size
+
+  for id in 1..@orders.size {
+    if @orders[id].departs - @orders[id - 1].departs >= 7 * minutes_per_day { return id }
+  }
+
+  @orders.size
+}
 
 // With no rounding, every minute is round.
 pub spec fn Plant.is_round(self, time: Minute) -> Bool {
