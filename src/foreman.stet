@@ -235,13 +235,25 @@ pub fn run(take opening: House, tactics: Tactics) -> House {
 
   claim result.has_finished(opening.plant)
 
+  run_within(opening, tactics, i128.max_value()) else panic("no shortfall is over that limit")
+}
+
+// The same, but may give up once the boats are short of more than `milligrams`.
+pub fn run_within(take opening: House, tactics: Tactics, milligrams: i128) -> House? {
+  from opening
+
+  claim if result is some(house) { house.has_finished(opening.plant) }
+
   var foreman = Foreman(opening, tactics)
   while foreman.house.now < foreman.house.plant.end() {
+    gone = foreman.house.sales.size
     if foreman.next_frame() is some(frame) {
       foreman.move(frame)
     } else {
       foreman.house.pass_minute()
     }
+
+    if foreman.house.is_newly_short(gone, milligrams) { return none }
   }
 
   foreman.house.finish()

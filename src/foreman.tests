@@ -175,3 +175,14 @@ test "the rehearsal finds the same need as the store's own books" (sketch: Sketc
     foreman.house.wait_until(foreman.house.now + 30)
   }
 }
+
+test "a run is given up only if it's over the limit" (sketch: Sketch) {
+  made = sketch.to_plant()
+  house = run(House(made), plain)
+  expect run_within(House(made), plain, house.milligrams_short())?.jobs == house.jobs
+}
+
+test "a run is given up once a boat has left too short" {
+  made = plant_with([], [(1, 1), (2, 1)])
+  expect run_within(House(made), plain, 0) is none
+}

@@ -483,6 +483,12 @@ pub fn House.early_milligrams_short(self) -> i128 {
   @milligrams_short_in(@sales.first_items(@plant.early_orders()))
 }
 
+// An order after the first `gone` has gone short, and the total is now over `milligrams`. It's
+// quick enough to ask in every minute.
+pub fn House.is_newly_short(self, gone: Size, milligrams: i128) -> Bool {
+  @sales[gone..].any(sale => sale.short > 0) and @milligrams_short() > milligrams
+}
+
 pub fn House.kg_short(self) -> F64 { F64(@milligrams_short()) / 1e6 }
 
 // The positions in `jobs` of the harvests from which no boat loaded a block.

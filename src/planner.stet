@@ -53,7 +53,7 @@ fn Search.new(take opening: House, order: HarvestOrder, trials: Int) -> Search {
 fn Search.try_tactics(edit self, take tactics: Tactics) {
   if @trials_left == 0 or tactics == @tactics { return }
   @trials_left -= 1
-  house = foreman.run(@opening, tactics)
+  house = foreman.run_within(@opening, tactics, @best.milligrams_short()) else return
   if @goal.prefers(house, @best) {
     @best = house
     @tactics = tactics
@@ -118,17 +118,6 @@ fn repair(take opening: House, take best: House, trials: Int) -> House {
   best
 }
 
-// The same plan, but for one job and that frame's next. Other jobs wait if they have to.
-fn without_cycle(take opening: House, house: House, job: Size) -> House {
-  from opening
-
-  claim result.has_finished(opening.plant)
-
-  var timetable = Timetable(house.jobs[opening.jobs.size..])
-  timetable.drop_cycle(job - opening.jobs.size)
-  timetable.run(opening)
-}
-
 // Leaves out the jobs that the plan is better without, such as a refill whose ice is never sold.
 fn trim(take opening: House, take best: House, trials: Int) -> House {
   proved require best.has_finished(opening.plant)
@@ -137,11 +126,25 @@ fn trim(take opening: House, take best: House, trials: Int) -> House {
 
   for job in reverse max(best.jobs.size - trials, opening.jobs.size)..best.jobs.size {
     if job >= best.jobs.size { continue }  // An earlier drop may have taken others with it.
-    candidate = without_cycle(opening, best, job)
+    var timetable = Timetable(best.jobs[opening.jobs.size..])
+    timetable.drop_cycle(job - opening.jobs.size)
+    candidate = timetable.run_within(copy opening, best.milligrams_short()) else continue
     if cost(candidate) < cost(best) { best = candidate }
   }
 
   best
+}
+
+// The same plan, but for one job and that frame's next. Other jobs wait if they have to.
+fn without_cycle(plant: Plant, house: House, job: Size) -> House {
+  from plant
+  proved require plant.is_in_time_order()
+
+  claim result.has_finished(plant)
+
+  var timetable = Timetable(house.jobs)
+  timetable.drop_cycle(job)
+  timetable.run(House(plant))
 }
 
 // The boats get less ice in `changed`, or the early boats do.
@@ -158,16 +161,14 @@ fn without_waste(plant: Plant, house: House) -> House? {
 
   claim if result is some(leaner) { leaner.has_finished(plant) }
   claim if result is none {
-    every job in house.unsold_harvests() {
-      loses_ice(without_cycle(House(plant), house, job), house)
-    }
+    every job in house.unsold_harvests() { loses_ice(without_cycle(plant, house, job), house) }
   }
 
   for job in reverse house.unsold_harvests() {
-    var leaner = without_cycle(House(plant), house, job)
+    var leaner = without_cycle(plant, house, job)
     frame = house.jobs[job].frame
     if house.jobs[..job].find_last_where(earlier => earlier.frame == frame) is some(refill) {
-      unfilled = without_cycle(House(plant), house, refill)
+      unfilled = without_cycle(plant, house, refill)
       if not loses_ice(unfilled, house) and cost(unfilled) <= cost(leaner) { leaner = unfilled }
     }
 
@@ -184,7 +185,7 @@ fn best_plan(take opening: House, order: HarvestOrder, trials: Int) -> Plan {
   // Some boat loads a block from every harvest, unless the boats would get less ice without it.
   claim if order != :keep_full {
     every job in result.house.unsold_harvests() {
-      loses_ice(without_cycle(House(opening.plant), result.house, job), result.house)
+      loses_ice(without_cycle(opening.plant, result.house, job), result.house)
     }
   }
 

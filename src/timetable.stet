@@ -40,7 +40,7 @@ pub fn Timetable.run_within(self, take opening: House, milligrams: i128) -> Hous
       house.pass_minute()
     }
 
-    if house.sales.size > gone and house.milligrams_short() > milligrams { return none }
+    if house.is_newly_short(gone, milligrams) { return none }
   }
 
   house.finish()
