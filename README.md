@@ -69,6 +69,11 @@ Copy [examples/harbor.json](examples/harbor.json) and change it. Times are writt
 | `orders` | `boat`, `departs`, `can` and `blocks`. A boat that wants two sizes has two orders. |
 | `bad_day` | `cuts_early_minutes` (0) and `cuts_late_minutes` (0), by which every cut begins earlier and ends later; `cooling_kw` (the compressor's), no higher than that; `water_c` (the tank's), no lower than that; `spare_minutes` (0). Minutes are whole numbers from 0 to 1440. |
 
+**Enter the following days' boats too.** The planner freezes ice only for the orders in the file, so a
+plan can end with every frame empty, and water takes many hours to freeze. Plan the harbor example
+only as far as 05:30 on the 9th, and a new plan from there is 24 blocks short, though planned
+together every order is filled. So plan again well before the last boat, with the later orders added.
+
 A power cut is outside the plan if it has ended by the start, or begins as the last boat leaves or
 later, unless its early start on the bad day reaches the plan. It changes neither the plan nor the
 exit code. The sheet names it under the verdict, so that you can check its date:
