@@ -200,6 +200,13 @@ So is that a plan fills the orders that it could: a plan with no jobs would keep
 **Round times** (rule 8). With `--round N`, every job starts at a multiple of N minutes past the hour.
 It's only tested that `keep-full` takes the first round time that it can.
 
+**Unused cuts** (rule 10). A cut counts as outside the plan just when it takes none of the plan's time
+on either day. It's only tested that the sheet names those cuts.
+
+**No wasted harvest** (rule 11). The search for each planned order ends with a plan in which leaving
+out any unsold harvest would give the boats less ice, or those before a week's gap. Finding the unsold
+harvests, and redoing the schedule without one, are only tested.
+
 **The ranking.** Of the five plans, the one that's ranked first leaves the boats short of the least ice
 by weight. A plan is 0 blocks short if, and only if, every order is filled.
 
@@ -215,8 +222,12 @@ by weight. A plan is 0 blocks short if, and only if, every order is filled.
   joule, check that heat flows only from warm to cold, and check the kWh.
 - **The search,** and the rest of the ranking. A plan can be short when another schedule would fill
   the orders. That can happen with a few frames and two days, and is likelier over several weeks.
+- **That orders beyond a week's gap cost the earlier boats no ice** (rule 12). Generated plants are
+  planned with and without such orders, under each harvest order, with bad days and round times.
+- **That a cold store doesn't slow the search.** A script times a busy month with `keeps_hours` 12,
+  168 and 720. It's proved only that each look ahead at the sales is one pass over orders and ice.
 - **That `bad_day` and `--round` change nothing when they're left out** (rules 7 and 9). Tests compare
-  nine plans with saved copies, word for word: two use neither, and seven use only a bad day. They also
+  plans with saved copies, word for word, some with neither and some with only a bad day. They also
   check that an empty `bad_day` changes no schedule. The speed was measured by hand.
 - **That the program always finishes without a crash.** It's proved that the planner never asks for a
   job that breaks a rule, but indexes and arithmetic may be checked at run time.
