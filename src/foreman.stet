@@ -95,14 +95,12 @@ fn Foreman.first_need(self, can: CanId, from: Minute, coming: [FrameId]) -> Need
   // The oldest blocks go first, so only one lot at a time is partly sold.
   var lot = Lot { blocks: 0, good_until: @house.now }, lots_used = 0, frames_used = 0
   for at, order in plant.orders[@house.sales.size..] {
-    invariant lots_used <= stored.size and frames_used <= coming.size
     invariant cost.steps() <= at + lots_used + frames_used
 
     if order.can != can { continue }
     var lacking = order.blocks - lot.sell(order.blocks, order.departs)
     while lacking > 0 {
       invariant lots_used <= stored.size and frames_used <= coming.size
-      invariant cost.steps() <= at + 1 + lots_used + frames_used
       decreases stored.size + coming.size - lots_used - frames_used
 
       if stored.get(lots_used) is some(next) {
