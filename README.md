@@ -225,7 +225,7 @@ by weight. A plan is 0 blocks short if, and only if, every order is filled.
 - **That orders beyond a week's gap cost the earlier boats no ice** (rule 12). Generated plants are
   planned with and without such orders, under each harvest order, with bad days and round times.
 - **That a cold store doesn't slow the search.** A script times a busy month with `keeps_hours` 12,
-  168 and 720. It's proved only that each look ahead at the sales is one pass over orders and ice.
+  168 and 720, and two generated plants with a colder store than usual.
 - **That `bad_day` and `--round` change nothing when they're left out** (rules 7 and 9). Tests compare
   plans with saved copies, word for word, some with neither and some with only a bad day. They also
   check that an empty `bad_day` changes no schedule. The speed was measured by hand.

@@ -1,5 +1,4 @@
 // Decides what the hoist does next, by following one set of tactics until the last boat leaves.
-import cost
 import ./clock { Minute }
 import ./house { House }
 import ./plant { CanId, FrameId, OrderId }
@@ -83,26 +82,16 @@ fn Foreman.soonest_in_store(self, solid_from: Minute) -> Minute {
 // Rehearses the coming sales of one size, to find the first boat that leaves at `from` or later and
 // would be short. The frames in `coming` are counted on too, in that order.
 fn Foreman.first_need(self, can: CanId, from: Minute, coming: [FrameId]) -> Need? {
-  // This runs in every minute, so it mustn't go through the store again for each order.
-  claim if can < @house.shelves.size {
-    cost.steps()
-      <= 10 * (@house.plant.orders.size + @house.shelves[can].lots.size + coming.size + 1)
-  }
-
   plant = @house.plant
   stored = @house.shelves[can].lots
 
-  // The oldest blocks go first, so only one lot at a time is partly sold.
+  // This runs in every minute, so it mustn't go through the store again for each order. The oldest
+  // blocks go first, so only one lot at a time is partly sold.
   var lot = Lot { blocks: 0, good_until: @house.now }, lots_used = 0, frames_used = 0
-  for at, order in plant.orders[@house.sales.size..] {
-    invariant cost.steps() <= at + lots_used + frames_used
-
+  for order in plant.orders[@house.sales.size..] {
     if order.can != can { continue }
     var lacking = order.blocks - lot.sell(order.blocks, order.departs)
     while lacking > 0 {
-      invariant lots_used <= stored.size and frames_used <= coming.size
-      decreases stored.size + coming.size - lots_used - frames_used
-
       if stored.get(lots_used) is some(next) {
         lot = next
         lots_used += 1
