@@ -25,7 +25,7 @@ def check_no_slower(frames, days, blocks, *keeps_hours):
 
 for seed in range(2):
     rng = random.Random(seed)
-    frames = rng.randint(20, 60)
-    check_no_slower(frames, rng.randint(7, 14), frames // 20, rng.randint(48, 1000))
+    frames = rng.randint(60, 100)
+    check_no_slower(frames, rng.randint(15, 30), frames // 20, rng.randint(100, 1000))
 
 check_no_slower(100, 30, 6, 168, 720)
