@@ -1,6 +1,8 @@
 # Notes
 
 ## Open questions
+- May a plan with a week's gap take over twice its old time, if rule 12 needs that? It does for a large
+  plant that's far short of its early orders, where planning those alone takes about twice as long.
 - Should `keep-full` be shown if it ranks first but gives the boats before a week's gap less ice than
   they'd get without the later orders? It is, since rule 12 covers only the planned harvest orders,
   and the ranking was to stay as it is.

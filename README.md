@@ -88,7 +88,7 @@ orders weren't in the file. That goes for each harvest order but `keep-full`, an
 `bad_day`. **A nearer order can still change what earlier boats get.**
 
 If the earlier boats would be short, they're also planned by themselves. That can double the time, or
-triple it for a plant of dozens of frames that's far short of its orders.
+worse for a plant of dozens of frames that's far short of its orders.
 
 ## Round times
 
