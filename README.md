@@ -60,7 +60,7 @@ Copy [examples/harbor.json](examples/harbor.json) and change it. Times are writt
 | `start` | When the plan begins. It ends when the last boat leaves. |
 | `tank` | `brine_litres`; `start_c`, the brine now; `setpoint_c`, the thermostat; `water_c` (28) for refills; `air_c` (30); `leak_w_per_c` (30), heat from the air; `agitator_kw` (0.75); `stirred_w_per_m2_c` (120) and `still_w_per_m2_c` (60), heat transfer at a can's wall with the power on and off. The second can't be the higher. |
 | `compressor` | `cooling_kw`, the heat that it removes, and `electric_kw`, what it draws while running |
-| `hoist` | `harvest_minutes` (10) to lift and empty a frame; `refill_minutes` (10) to fill and lower it; `needs_power` (true) |
+| `hoist` | `harvest_minutes` (10) to lift and empty a frame; `refill_minutes` (10) to fill and lower it; `needs_power` (true), which is false for a hand-worked hoist that goes on in a power cut |
 | `store` | `keeps_hours` (12), after which a harvested block is written off as melted |
 | `cans` | Each size's `name`, inside `width_mm` and `length_mm`, and `depth_mm` of water |
 | `frames` | Each one's `name`, `can` size, number of `cans`, and what it `holds` now (`"empty"`): `"water"`, `"solid"`, or the thickness on each wall, as in `{ "ice_mm": 40 }`, up to half the can's narrow side |
@@ -80,6 +80,13 @@ exit code. The sheet names it under the verdict, so that you can check its date:
 
     Not used: the power cut from 2026-01-08 18:00 to 2026-01-08 22:00 is outside this plan.
 
+## How the boats load
+
+Ice in the store goes to the boat that leaves first, even if it gets only part of its order. Boats that
+leave in the same minute load in the order that the file lists them. Each takes the oldest blocks first,
+and only of the size that it ordered. A harvest that ends in the minute of departure is in time. A solid
+frame isn't in the store yet, so the planner may keep it in the tank for a later boat.
+
 ## Orders far ahead
 
 A longer plan is searched less thoroughly. But where seven days or more pass between one boat and the
@@ -87,12 +94,15 @@ next, the boats before the first such gap are together short of no more weight t
 orders weren't in the file. That goes for each harvest order but `keep-full`, and with `--round` or a
 `bad_day`. **A nearer order can still change what earlier boats get.**
 
-If the earlier boats would be short, they're also planned by themselves. That can double the time, or
-worse for a plant of dozens of frames that's far short of its orders.
+If `keep-full` ranks first, it's still the plan that's shown, and these early boats have no guarantee.
+
+If the early boats would be short, they're also planned by themselves. The plan may then take over
+twice as long to make, as it does for a plant of dozens of frames that's far short of its orders.
 
 ## Round times
 
 For a sheet that's easy to read against a wall clock, add `--round N`, where N is 5, 10, 15 or 30.
+Any other value is refused.
 Every job then starts at a multiple of N minutes past the hour, whenever the plan itself starts. With
 `--round 15`, the harbor's schedule begins:
 
@@ -157,12 +167,13 @@ moves or drops single jobs where that helps. The best plan is the one with the f
 then the least electricity, then the fewest hoist jobs. It's the best found, and a better one may exist.
 
 Under those four, some boat loads at least one block from every harvest, unless the boats would get
-less ice by weight without it. Ice that no boat needs stays in the tank, even if lifting it would save
-electricity.
+less ice by weight without it. An unsold harvest also stays if just the early boats would get less ice
+without it. Ice that no boat needs stays in the tank, even if lifting it would save electricity.
 
 ## How far to trust it
 
-Heat leaves through a can's four sides, across the growing shell of ice. The compressor's capacity is
+Heat leaves through a can's four sides, across the growing shell of ice. Ice thaws in brine above
+0 °C, and must freeze again before it's harvested. The compressor's capacity is
 the same at any brine temperature, and the hoist's own electricity isn't counted. **The model hasn't
 been compared with a real plant, and without a `bad_day` a plan has no spare time built in.** Time one
 batch, and lower `stirred_w_per_m2_c` or `cooling_kw` if your ice is slower than planned. Lower
@@ -171,7 +182,7 @@ batch, and lower `stirred_w_per_m2_c` or `cooling_kw` if your ice is slower than
 ### What's proved
 
 These rules are proved for every plan that the program can make, under all five harvest orders, with
-or without `--round`. They're numbered as in [NOTES.md](NOTES.md). The proofs are about the model of
+or without `--round`. The proofs are about the model of
 your plant. Reading your file and options, the model's physics and printing the sheet are only tested.
 So is that a plan fills the orders that it could: a plan with no jobs would keep every rule here.
 
@@ -197,13 +208,13 @@ So is that a plan fills the orders that it could: a plan with no jobs would keep
    The same goes for the bad day, with its own cuts, compressor and refill water.
    It's only tested that the formula itself neither makes nor loses heat.
 
-**Round times** (rule 8). With `--round N`, every job starts at a multiple of N minutes past the hour.
+**Round times.** With `--round N`, every job starts at a multiple of N minutes past the hour.
 It's only tested that `keep-full` takes the first round time that it can.
 
-**Unused cuts** (rule 10). A cut counts as outside the plan just when it takes none of the plan's time
+**Unused cuts.** A cut counts as outside the plan just when it takes none of the plan's time
 on either day. It's only tested that the sheet names those cuts.
 
-**No wasted harvest** (rule 11). The search for each planned order ends with a plan in which leaving
+**No wasted harvest.** The search for each planned order ends with a plan in which leaving
 out any unsold harvest would give the boats less ice, or those before a week's gap. Finding the unsold
 harvests, and redoing the schedule without one, are only tested.
 
@@ -222,11 +233,11 @@ by weight. A plan is 0 blocks short if, and only if, every order is filled.
   joule, check that heat flows only from warm to cold, and check the kWh.
 - **The search,** and the rest of the ranking. A plan can be short when another schedule would fill
   the orders. That can happen with a few frames and two days, and is likelier over several weeks.
-- **That orders beyond a week's gap cost the earlier boats no ice** (rule 12). Generated plants are
+- **That orders beyond a week's gap cost the earlier boats no ice.** Generated plants are
   planned with and without such orders, under each harvest order, with bad days and round times.
 - **That a cold store doesn't slow the search.** A script times a busy month with `keeps_hours` 12,
   168 and 720, and two generated plants with a colder store than usual.
-- **That `bad_day` and `--round` change nothing when they're left out** (rules 7 and 9). Tests compare
+- **That `bad_day` and `--round` change nothing when they're left out.** Tests compare
   plans with saved copies, word for word, some with neither and some with only a bad day. They also
   check that an empty `bad_day` changes no schedule. The speed was measured by hand.
 - **That the program always finishes without a crash.** It's proved that the planner never asks for a
