@@ -5,22 +5,23 @@ const small: [u8] = embed "../examples/small.json"
 const small_plan: [u8] = embed "../test/small.out"
 const every_field: [u8] = embed "../test/every_field.json"
 const every_field_plan: [u8] = embed "../test/every_field.out"
-const bad_day_files = embed "../test/bad_day/"
-const round_files = embed "../test/round/"
-const outside_cut_files = embed "../test/outside_cuts/"
-const unsold_files = embed "../test/unsold/"
+const cases: [(Str, Str)] = embed "../test/cases/"
 
-fn case_file(files: [(Str, [u8])], name: Str) -> Text {
-  (_, bytes) = files.first_where(file => file.0 == name) else panic("no such case")
-  bytes.utf8_lossy()
+fn case_file(path: Str) -> Text {
+  (_, text) = cases.first_where(file => file.0 == path) else panic("no such case")
+  text
 }
-
-fn bad_day_file(name: Str) -> Text { case_file(bad_day_files, name) }
-
-fn round_file(name: Str) -> Text { case_file(round_files, name) }
 
 fn with_tool(scene: fn()) {
   scenarios.run(main, autostart: false, files: [("small.json", small.utf8_lossy())], scene)
+}
+
+// Plans NAME.json, from test/cases, and compares the sheet with NAME.out.
+fn check_sheet(name: Str, exit_code: Int, options: Str = "") {
+  with_tool(() => {
+    expect run_command(options, input: case_file("{name}.json"))
+      == CommandResult { exit_code, stdout: case_file("{name}.out") }
+  })
 }
 
 test "prints the plan for a file or standard input, and exits with 1 for a shortfall"
@@ -104,14 +105,11 @@ test "prints a plan for a bad day, with its spare minutes and its electricity" w
     ("thaw", 0),
     ("hand_hoist", 0),
   )
-  with_tool(() => {
-    expect run_command("", input: bad_day_file("{name}.json"))
-      == CommandResult { exit_code, stdout: bad_day_file("{name}.out") }
-  })
+  check_sheet("bad_day/{name}", exit_code)
 }
 
 test "a bad day with a stronger compressor is refused" with scenarios {
-  source = bad_day_file("weak_compressor.json").replace(`"cooling_kw": 4`, `"cooling_kw": 8.5`)
+  source = case_file("bad_day/weak_compressor.json").replace(`"cooling_kw": 4`, `"cooling_kw": 8.5`)
   with_tool(() => {
     expect run_command("", input: source) == CommandResult {
       exit_code: 2,
@@ -139,15 +137,12 @@ test "--round prints a plan whose jobs start at round times" with scenarios {
     ("bad_day", "--round 30", 0),
     ("keep_full", "--round 5 --order keep-full", 0),
   )
-  with_tool(() => {
-    expect run_command(options, input: round_file("{name}.json"))
-      == CommandResult { exit_code, stdout: round_file("{name}.out") }
-  })
+  check_sheet("round/{name}", exit_code, options)
 }
 
 test "a boat goes short if no round time is soon enough for it" with scenarios {
   with_tool(() => {
-    ran = run_command("--round 10", input: round_file("odd_start.json"))
+    ran = run_command("--round 10", input: case_file("round/odd_start.json"))
     expect ran.exit_code == 1 and ran.stdout.lines()[1] == "SHORT by 10 blocks (250 kg)."
     expect ran.stdout.contains("HOIST SCHEDULE\nNone.\n")
   })
@@ -180,26 +175,20 @@ test "names each power cut that's outside the plan, under the verdict" with scen
     ("early_start", "", 0),
     ("wrong_month", "--round 15 --order keep-full", 0),
   )
-  with_tool(() => {
-    expect run_command(options, input: case_file(outside_cut_files, "{name}.json"))
-      == CommandResult { exit_code, stdout: case_file(outside_cut_files, "{name}.out") }
-  })
+  check_sheet("outside_cuts/{name}", exit_code, options)
 }
 
 test "leaves a frame in the tank unless a boat loads a block from it" with scenarios {
   set_time_limit(120s)
   (name, exit_code) = each(("no_gain", 1), ("saves_kwh", 1), ("one_block_sold", 0))
-  with_tool(() => {
-    expect run_command("", input: case_file(unsold_files, "{name}.json"))
-      == CommandResult { exit_code, stdout: case_file(unsold_files, "{name}.out") }
-  })
+  check_sheet("unsold/{name}", exit_code)
 }
 
 test "harvests no frame just for its blocks to melt" with scenarios {
   set_time_limit(120s)
   (name, books) = each(("two_frames", "25kg 12 12 0 0"), ("melts_500kg", "25kg 18 17 1 0"))
   with_tool(() => {
-    shown = run_command("", input: case_file(unsold_files, "{name}.json")).stdout
+    shown = run_command("", input: case_file("unsold/{name}.json")).stdout
     expect shown.lines().any(line => line.words().list().join(" ") == books)
   })
 }
