@@ -192,3 +192,36 @@ test "harvests no frame just for its blocks to melt" with scenarios {
     expect shown.lines().any(line => line.words().list().join(" ") == books)
   })
 }
+
+test "a named file's frame with a core of 1 mm stays in the tank" with scenarios {
+  with_tool(() => {
+    scenarios.write_file("today.json", case_file("loading/thin_core.json"))
+    expect run_command("today.json")
+      == CommandResult { exit_code: 1, stdout: case_file("loading/thin_core.out") }
+  })
+}
+
+test "boats load by departure and then in the file's order, oldest blocks first" with scenarios {
+  check_sheet("loading/boat_order", 1)
+}
+
+test "a plan that's short of less weight ranks above one that's short of fewer blocks"
+    with scenarios {
+  check_sheet("loading/by_weight", 1)
+}
+
+test "a boat that leaves seven days after a short one gets its ice" with scenarios {
+  set_time_limit(120s)
+  check_sheet("round/week_later", 1, "--round 30 --order rotation")
+}
+
+test "refuses a wait of over 180 days, and two frames whose names look the same" with scenarios {
+  (name, message) = each(
+    ("long_wait", `"Psalm 23" departs at 2027-07-07 06:11, over 180 days after 2027-01-08 06:10`),
+    ("stray_space", `two frames are named "A"`),
+  )
+  with_tool(() => {
+    expect run_command("", input: case_file("refused/{name}.json"))
+      == CommandResult { exit_code: 2, stderr: "iceplan: {message}\n" }
+  })
+}
