@@ -7,6 +7,13 @@ import ./tank { Tank }
 
 const step_seconds = 10.0
 
+pub fn check_all(house: House) {
+  check_hoist(house)
+  check_books(house)
+  check_freezing(house)
+  if house.plant.bad_day is not none { check_spare_minutes(house) }
+}
+
 fn is_dark(plant: Plant, minute: Int) -> Bool {
   plant.power_cuts.any(cut => cut.start <= minute < cut.end)
 }
@@ -208,7 +215,7 @@ fn solid_times(plant: Plant, house: House) -> List<Int> {
   times
 }
 
-pub fn check_spare_minutes(house: House) {
+fn check_spare_minutes(house: House) {
   spares =
     house.jobs.filter_map(job => if job.task is :harvest(lifted) { lifted.spare } else { none })
   expect spares.map(spare => spare.expected_day) == solid_times(house.plant, house)

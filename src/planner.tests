@@ -75,11 +75,7 @@ test "every plan for the harbor example passes the audit" {
   made = input.parse(harbor)
   plans = compare(made)
   expect plans[0].house.blocks_short() == 0
-  for plan in plans {
-    audit.check_hoist(plan.house)
-    audit.check_books(plan.house)
-    audit.check_freezing(plan.house)
-  }
+  for plan in plans { audit.check_all(plan.house) }
 }
 
 test "every plan's hoist work and books pass the audit, and the best is first" (sketch: Sketch) {
@@ -95,20 +91,8 @@ test "every plan's hoist work and books pass the audit, and the best is first" (
 
 test "a second model agrees that each harvest is solid, and on the electricity" (sketch: Sketch) {
   set_time_limit(120s)
-  var made = sketch.to_plant()
-  made.tank.brine_litres += 500.0  // The audit's simple steps oscillate in a tiny tank.
+  made = sketch.to_auditable_plant()
   for plan in compare(made, small_effort) { audit.check_freezing(plan.house) }
-}
-
-fn audit_plan(house: House) {
-  audit.check_hoist(house)
-  audit.check_books(house)
-  audit.check_freezing(house)
-}
-
-fn audit_both_days(house: House) {
-  audit_plan(house)
-  audit.check_spare_minutes(house)
 }
 
 test "every order in the harbor example is filled on a bad day, and passes the audit" {
@@ -117,15 +101,14 @@ test "every order in the harbor example is filled on a bad day, and passes the a
   made = input.parse(harbor.replace(`"orders"`, bad_day))
   plans = compare(made)
   expect plans.map(plan => plan.house.blocks_short() == 0) == [true, true, true, true, false]
-  for plan in plans { audit_both_days(plan.house) }
+  for plan in plans { audit.check_all(plan.house) }
 }
 
 test "every plan for a bad day passes the audit on both days" (sketch: Sketch, bad: BadDaySketch) {
   set_time_limit(120s)
-  var made = sketch.to_plant()
-  made.tank.brine_litres += 500.0  // The audit's simple steps oscillate in a tiny tank.
+  var made = sketch.to_auditable_plant()
   bad.add_to(edit made)
-  for plan in compare(made, small_effort) { audit_both_days(plan.house) }
+  for plan in compare(made, small_effort) { audit.check_all(plan.house) }
 }
 
 test "a bad day that's no worse changes no schedule" (sketch: Sketch, order: HarvestOrder) {
@@ -144,7 +127,7 @@ test "every order in the harbor example is filled at round times, and passes the
   made.round_minutes = each(5, 10, 15, 30)
   plans = compare(made)
   expect plans.map(plan => plan.house.blocks_short() == 0) == [true, true, true, true, false]
-  for plan in plans { audit_plan(plan.house) }
+  for plan in plans { audit.check_all(plan.house) }
 }
 
 test "every plan with round times passes the audit, whenever it starts" (
@@ -154,16 +137,12 @@ test "every plan with round times passes the audit, whenever it starts" (
   minutes_early: PastTheHour,
 ) {
   set_time_limit(120s)
-  var made = sketch.to_plant()
-  made.tank.brine_litres += 500.0  // The audit's simple steps oscillate in a tiny tank.
+  var made = sketch.to_auditable_plant()
   made.round_minutes = step
   made.start -= minutes_early
   for edit stock in made.stock { stock.harvested -= minutes_early }
   if bad is some(day) { day.add_to(edit made) }
-  for plan in compare(made, small_effort) {
-    audit_plan(plan.house)
-    if bad is not none { audit.check_spare_minutes(plan.house) }
-  }
+  for plan in compare(made, small_effort) { audit.check_all(plan.house) }
 }
 
 // Does the other jobs in their own minutes, but not this harvest or the refill that follows it.
@@ -223,7 +202,7 @@ test "an order a month ahead takes no ice from the harbor example's boats" {
   raised = harbor.replace(`"can": "50kg", "blocks": 12`, `"can": "50kg", "blocks": 20`)
   best = compare(input.parse(raised.replace(`"orders": [`, advance)))[0].house
   expect best.blocks_short() == 0
-  audit_plan(best)
+  audit.check_all(best)
 }
 
 // What the boats for the first `orders` orders go without.
@@ -249,8 +228,7 @@ test "orders that come a week or more after a boat cost the earlier boats no ice
   step: RoundMinutes?,
 ) {
   set_time_limit(120s)
-  var early = sketch.to_plant()
-  early.tank.brine_litres += 500.0  // The audit's simple steps oscillate in a tiny tank.
+  var early = sketch.to_auditable_plant()
   early.round_minutes = step
   if bad is some(day) { day.add_to(edit early) }
   if early.orders.is_empty() { return }
@@ -264,7 +242,7 @@ test "orders that come a week or more after a boat cost the earlier boats no ice
 
   plans = compare(whole, small_effort)
   check_early_boats(plans, compare(early, small_effort))
-  audit_plan(plans[0].house)
+  audit.check_all(plans[0].house)
 }
 
 test "a search from partway through keeps what's done, and fills the later orders" {
@@ -275,7 +253,7 @@ test "a search from partway through keeps what's done, and fills the later order
   house = best_plan(opening, each(HarvestOrder.next_boat, :rotation), 100).house
   expect house.jobs[0] == opening.jobs[0] and house.jobs[1].span.start >= opening.now
   expect house.sales.map(sale => sale.short) == [5, 0]
-  audit_plan(house)
+  audit.check_all(house)
 }
 
 test "the early boats end at the first gap of seven days between two boats" {

@@ -85,6 +85,13 @@ pub fn Sketch.to_plant(self) -> Plant {
   made
 }
 
+// The audit's model of freezing takes simple steps, which oscillate in a tiny tank.
+pub fn Sketch.to_auditable_plant(self) -> Plant {
+  var made = @to_plant()
+  made.tank.brine_litres += 500.0
+  made
+}
+
 // The choices from which a test generates a bad day.
 pub data BadDaySketch { early: Hour, late: Hour, lost_cooling: Hour, warmer_c: Hour, spare: Hour }
 
