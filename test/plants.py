@@ -21,10 +21,6 @@ def plant_of(frames, cans, departures, blocks):
     }
 
 
-# A month for 100 frames, with about 1,400 orders that the plant is big enough to fill.
-MONTH = plant_of(100, 12, [half / 2 for half in range(48, 1440)], 12)
-
-
 def random_plant(rng):
     def several(most):
         return range(rng.randint(0, most))

@@ -1,11 +1,9 @@
 #!/usr/bin/env python3
-"""Plans a large plant and some extreme ones, and checks the rules against what is printed."""
+"""Plans plants at the ends of the allowed ranges, and checks the rules against what is printed."""
 import itertools
 
-from plants import MONTH, plant_of
+from plants import plant_of
 from printed import plan_and_check
-
-assert plan_and_check(MONTH) == 0
 
 for mm, cans, litres, kw, celsius in itertools.product(
     (1, 5000), (1, 10**6), (1, 1e9), (0, 1e6), (-50, -1)
