@@ -121,8 +121,8 @@ wouldn't be. If so, try a smaller N.
 ## Planning for a bad day
 
 An ordinary plan may harvest a frame in the minute that it turns solid, so power that comes back late
-leaves liquid cores. To get one schedule that also works on a worse day, describe that day. Add this
-line to examples/harbor.json, above `"orders"`:
+leaves liquid cores. To get one schedule that also works on a worse day, describe that day. The file
+examples/harbor_bad_day.json is the harbor example with one more line:
 
     "bad_day": { "cuts_late_minutes": 60, "cooling_kw": 16, "spare_minutes": 15 },
 

@@ -5,6 +5,10 @@ import ./plant { Order, RoundMinutes }
 import ./samples { BadDaySketch, Sketch, plant_with }
 
 const harbor: [u8] = embed "../examples/harbor.json"
+const harbor_bad_day: [u8] = embed "../examples/harbor_bad_day.json"
+
+// The harbor example with 8 more blocks for Onyame Ye, and one more order a month ahead.
+const advance_order: [u8] = embed "../test/advance_order.json"
 
 // Enough for a generated plant to go through every stage of the search.
 const small_effort = 100_000
@@ -97,9 +101,7 @@ test "a second model agrees that each harvest is solid, and on the electricity" 
 
 test "every order in the harbor example is filled on a bad day, and passes the audit" {
   set_time_limit(120s)
-  bad_day = `"bad_day": {"cuts_late_minutes": 60, "cooling_kw": 16, "spare_minutes": 15}, "orders"`
-  made = input.parse(harbor.replace(`"orders"`, bad_day))
-  plans = compare(made)
+  plans = compare(input.parse(harbor_bad_day))
   expect plans.map(plan => plan.house.blocks_short() == 0) == [true, true, true, true, false]
   for plan in plans { audit.check_all(plan.house) }
 }
@@ -197,10 +199,7 @@ test "an unsold harvest stays if a boat would be short without it" {
 
 test "an order a month ahead takes no ice from the harbor example's boats" {
   set_time_limit(120s)
-  advance =
-    `"orders": [{"boat": "Abotare", "departs": "2027-02-08 05:00", "can": "25kg", "blocks": 2},`
-  raised = harbor.replace(`"can": "50kg", "blocks": 12`, `"can": "50kg", "blocks": 20`)
-  best = compare(input.parse(raised.replace(`"orders": [`, advance)))[0].house
+  best = compare(input.parse(advance_order))[0].house
   expect best.blocks_short() == 0
   audit.check_all(best)
 }

@@ -5,11 +5,11 @@ from pathlib import Path
 
 from printed import plan_and_check
 
-harbor = json.loads((Path(__file__).parent / "../examples/harbor.json").read_text())
-next(order for order in harbor["orders"] if order["boat"] == "Onyame Ye")["blocks"] = 20
-advance = {"boat": "Abotare", "departs": "2027-02-08 05:00", "can": "25kg", "blocks": 2}
-bad_day = {"cuts_late_minutes": 60, "cooling_kw": 16, "spare_minutes": 15}
+here = Path(__file__).parent
+harbor = json.loads((here / "advance_order.json").read_text())
+bad_day = json.loads((here / "../examples/harbor_bad_day.json").read_text())["bad_day"]
 
 for plant, options in [(harbor, ["--round", "15"]), ({**harbor, "bad_day": bad_day}, [])]:
-    alone = plan_and_check(plant, *options)
-    assert plan_and_check({**plant, "orders": [*plant["orders"], advance]}, *options) <= alone
+    *early_orders, _advance_order = plant["orders"]
+    alone = plan_and_check({**plant, "orders": early_orders}, *options)
+    assert plan_and_check(plant, *options) <= alone
