@@ -18,9 +18,11 @@ fn is_dark(plant: Plant, minute: Int) -> Bool {
   plant.power_cuts.any(cut => cut.start <= minute < cut.end)
 }
 
+fn spare_minutes(plant: Plant) -> Int { plant.bad_day?.spare_minutes else 0 }
+
 // The plant as the ice house would enter it, if it expected the bad day.
 fn on_bad_day(plant: Plant) -> Plant {
-  day = plant.bad_day else return plant
+  day = plant.bad_day?.day else return plant
   var worse = plant
   worse.compressor.cooling_kw = day.compressor.cooling_kw
   worse.tank.water_c = day.water_c
@@ -159,7 +161,7 @@ fn check_freezing_in(plant: Plant, house: House, planned_kwh: F64) {
       } else if job.task is not :refill and job.span.start == minute {
         expect can.is_in_brine and can.shell > can.middle() - 0.0005
         can.is_in_brine = false
-      } else if job.task is not :refill and 0 < job.span.start - minute <= plant.spare_minutes {
+      } else if job.task is not :refill and 0 < job.span.start - minute <= spare_minutes(plant) {
         expect can.is_in_brine and can.shell > can.middle() - 0.0005
       }
     }
@@ -200,7 +202,7 @@ fn solid_times(plant: Plant, house: House) -> List<Int> {
         expect tank.is_solid(job.frame)
         unfrozen = last_unfrozen[job.frame]
         times.push(minute - unfrozen - 1)
-        expect unfrozen < plant.start or minute - unfrozen > plant.spare_minutes
+        expect unfrozen < plant.start or minute - unfrozen > spare_minutes(plant)
         _ = tank.lift(job.frame)
       }
     }
@@ -216,8 +218,12 @@ fn solid_times(plant: Plant, house: House) -> List<Int> {
 }
 
 fn check_spare_minutes(house: House) {
-  spares =
-    house.jobs.filter_map(job => if job.task is :harvest(lifted) { lifted.spare } else { none })
+  spares = house.jobs.filter_map(job => if job.task is :harvest(lifted) {
+    lifted.bad_day?.spare
+  } else {
+    none
+  })
+
   expect spares.map(spare => spare.expected_day) == solid_times(house.plant, house)
   expect spares.map(spare => spare.bad_day) == solid_times(on_bad_day(house.plant), house)
 }

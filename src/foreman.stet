@@ -38,7 +38,7 @@ type Foreman {
   tactics: Tactics,
   house: House,
   ideal_minutes: List<Int>,  // For each size of can, how long it takes to freeze at best.
-  solid_from: List<Minute>,  // For each frame, the soonest that it could be harvested.
+  ready_from: List<Minute>,  // For each frame, the soonest that it could be harvested.
   last_moved: List<Minute>,
 }
 
@@ -56,17 +56,17 @@ fn Foreman.new(take house: House, take tactics: Tactics) -> Foreman {
       too_long,
     )
   )
-  var solid_from = List.filled(plant.frames.size, house.now)
+  var ready_from = List.filled(plant.frames.size, house.now)
   for id, frame in plant.frames {
     heat = tank.heats[id] else continue
     if tank.is_solid(id) { continue }
     freezing = plant.cans[frame.can].minutes_to_freeze(heat, coldest_c, wall, too_long)
-    solid_from[id] += freezing + plant.spare_minutes
+    ready_from[id] = plant.ready_at(house.now + freezing)
   }
 
   var last_moved = List.filled(plant.frames.size, plant.start)
   for job in house.jobs { last_moved[job.frame] = job.span.end }
-  Foreman { tactics, house, ideal_minutes, solid_from, last_moved }
+  Foreman { tactics, house, ideal_minutes, ready_from, last_moved }
 }
 
 // The earliest that a harvest for a boat may end.
@@ -74,9 +74,9 @@ fn Foreman.harvest_time(self, departs: Minute) -> Minute {
   departs - @house.plant.store.keeps_minutes() * @tactics.lead_percent / 100
 }
 
-// The earliest that a harvest can end, if its frame is ready at `solid_from`.
-fn Foreman.soonest_in_store(self, solid_from: Minute) -> Minute {
-  @house.plant.round_up(solid_from) + @house.plant.hoist.harvest_minutes
+// The earliest that a harvest can end, if its frame is ready at `ready_from`.
+fn Foreman.soonest_in_store(self, ready_from: Minute) -> Minute {
+  @house.plant.round_up(ready_from) + @house.plant.hoist.harvest_minutes
 }
 
 // Rehearses the coming sales of one size, to find the first boat that leaves at `from` or later and
@@ -97,7 +97,7 @@ fn Foreman.first_need(self, can: CanId, from: Minute, coming: [FrameId]) -> Need
         lots_used += 1
       } else {
         frame = coming.get(frames_used) else break
-        ready = @soonest_in_store(max(@solid_from[frame], @house.now))
+        ready = @soonest_in_store(max(@ready_from[frame], @house.now))
         if ready > order.departs { break }
         good_until = max(ready, @harvest_time(order.departs)) + plant.store.keeps_minutes()
         lot = Lot { blocks: plant.frames[frame].cans, good_until }
@@ -139,9 +139,9 @@ fn Foreman.refill_need(self, can: CanId) -> Need? {
     if frame.can == can and not @house.tank.is_empty(id) { coming.push(id) }
   }
 
-  coming.sort_by(id => @solid_from[id])
-  freezing = @ideal_minutes[can] * @tactics.allowance_percent / 100 + plant.spare_minutes
-  ready = @soonest_in_store(@house.now + plant.hoist.refill_minutes + freezing)
+  coming.sort_by(id => @ready_from[id])
+  freezing = @ideal_minutes[can] * @tactics.allowance_percent / 100
+  ready = @soonest_in_store(plant.ready_at(@house.now + plant.hoist.refill_minutes + freezing))
   need = try @first_need(can, ready, coming)
   slack_percent = @tactics.slack_percent else return need
   if need.departs - ready <= @ideal_minutes[can] * slack_percent / 100 { need } else { none }
@@ -213,7 +213,7 @@ fn Foreman.move(edit self, frame: FrameId) {
   @house.move(frame)
   @last_moved[frame] = @house.now
   plant = @house.plant
-  @solid_from[frame] = @house.now + @ideal_minutes[plant.frames[frame].can] + plant.spare_minutes
+  @ready_from[frame] = plant.ready_at(@house.now + @ideal_minutes[plant.frames[frame].can])
 }
 
 // Carries on from `opening`, and returns the house as it stands when the last boat has left.

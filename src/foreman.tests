@@ -1,5 +1,5 @@
 import ./clock { Span }
-import ./plant { Day }
+import ./plant { BadDay, Day }
 import ./samples { Sketch, plant_with }
 
 const plain = Tactics { order: :next_boat, max_freezing: 99 }
@@ -76,8 +76,7 @@ test "fills nothing for a boat that the bad day's water or the spare minutes wou
   expect run(House(made), plain).blocks_short() == 0
 
   (water_c, spare_minutes) = each((35.0, 0), (28.0, 1))
-  made.bad_day = Day { ..made.expected_day(), water_c }
-  made.spare_minutes = spare_minutes
+  made.bad_day = BadDay { day: Day { ..made.expected_day(), water_c }, spare_minutes }
   expect refills(run(House(made), plain)) == []
 }
 
@@ -85,18 +84,16 @@ test "a late refill leaves room for the spare minutes" {
   var made = plant_with([:empty], [(48, 10)])
   late = Tactics { ..plain, slack_percent: 30 }
   unspared = refills(run(House(made), late))[0]
-  made.bad_day = made.expected_day()
-  made.spare_minutes = 600
+  made.bad_day = BadDay { day: made.expected_day(), spare_minutes: 600 }
   house = run(House(made), late)
   expect refills(house) == [unspared - 600] and house.blocks_short() == 0
 }
 
 test "keep-full harvests as soon as the spare minutes allow" {
   var made = plant_with([:water], [(72, 1)])
-  made.bad_day = Day { ..made.expected_day(), water_c: 35.0 }
-  made.spare_minutes = 20
+  made.bad_day = BadDay { day: Day { ..made.expected_day(), water_c: 35.0 }, spare_minutes: 20 }
   jobs = run(House(made), Tactics { ..plain, order: :keep_full }).jobs
-  spares = jobs.filter_map(job => if job.task is :harvest(lifted) { lifted.spare } else { none })
+  spares = jobs.filter_map(job => job.spare())
   expect spares.size >= 3 and spares.all(spare => spare.bad_day == 20 and spare.expected_day > 20)
 }
 
@@ -142,7 +139,7 @@ fn need_on_shelf(foreman: Foreman, can: CanId, from: Minute, coming: [FrameId]) 
   for order in house.plant.orders[house.sales.size..].filter(order => order.can == can) {
     var lacking = order.blocks - shelf.sell(order.blocks, order.departs)
     while lacking > 0 and waiting.last() is some(frame) {
-      ready = foreman.soonest_in_store(max(foreman.solid_from[frame], house.now))
+      ready = foreman.soonest_in_store(max(foreman.ready_from[frame], house.now))
       if ready > order.departs { break }
       harvested = max(ready, foreman.harvest_time(order.departs))
       good_until = harvested + house.plant.store.keeps_minutes()

@@ -11,13 +11,21 @@ import ./tank { Tank, is_solid_run, stayed_solid }
 // For how many minutes a frame had been solid on each day, when its harvest began.
 pub data Spare { expected_day: Size, bad_day: Size }
 
-// What came out of a frame. `heat` is that of each block. The last two are none with no bad day.
-pub data Harvest { can: CanId, blocks: Size, heat: Joules, bad_day_heat: Joules?, spare: Spare? }
+// What a harvest records in a plan with a bad day. `heat` is that of each block on that day.
+pub data BadDayHarvest { heat: Joules, spare: Spare }
+
+// What came out of a frame. `heat` is that of each block.
+pub data Harvest { can: CanId, blocks: Size, heat: Joules, bad_day: BadDayHarvest? }
 
 pub type Task = harvest(Harvest) | refill
 
 // One turn of the hoist. `brine_c` is measured as it begins.
 pub data Job { frame: FrameId, task: Task, span: Span, brine_c: F64 }
+
+// In a plan with a bad day, every harvest has its spare minutes, and no other job does.
+pub fn Job.spare(self) -> Spare? {
+  if @task is :harvest(harvest) { harvest.bad_day?.spare } else { none }
+}
 
 pub data Sale { can: CanId, blocks: Size, short: Size, loaded_at: Minute }
 
@@ -76,7 +84,7 @@ pub type House {
 }
   claim identical(@tank.plant, @plant) and @shelves.size == @plant.cans.size
   claim identical(@tank.day, @plant.expected_day())
-  claim identical(@bad_tank?.day, @plant.bad_day)
+  claim identical(@bad_tank?.day, @plant.bad_day?.day)
   claim if @bad_tank is some(bad) {
     identical(bad.plant, @plant) and bad.has_same_frames_as(@tank)
   }
@@ -97,27 +105,27 @@ pub type House {
   // Nor has any of them one on the bad day.
   claim every job in @jobs {
     if job.task is :harvest(harvest) and @plant.bad_day is not none {
-      harvest.bad_day_heat is some(heat) and heat <= 0.0
+      harvest.bad_day?.heat is some(heat) and heat <= 0.0
     }
   }
   // The spare minutes that a harvest records are exact, and enough.
-  claim if @bad_tank is some(bad) {
+  claim if @bad_tank is some(bad) and @plant.bad_day is some(bad_day) {
     every job in @jobs {
       if job.task is :harvest(harvest) {
         until = job.span.start - @plant.start
-        harvest.spare is some(spare)
+        harvest.bad_day?.spare is some(spare)
           and is_solid_run(@tank.heat_history, job.frame, until, spare.expected_day)
           and is_solid_run(bad.heat_history, job.frame, until, spare.bad_day)
-          and min(spare.expected_day, spare.bad_day) >= min(@plant.spare_minutes, until)
+          and min(spare.expected_day, spare.bad_day) >= min(bad_day.spare_minutes, until)
       }
     }
   }
   // On both days, the frame was solid in each of the spare minutes that the plan had before then.
-  claim if @bad_tank is some(bad) {
+  claim if @bad_tank is some(bad) and @plant.bad_day is some(bad_day) {
     every job in @jobs {
       if job.task is :harvest(_) {
         until = job.span.start - @plant.start
-        from = max(until - @plant.spare_minutes, 0)
+        from = max(until - bad_day.spare_minutes, 0)
         stayed_solid(@tank.heat_history, job.frame, from, until)
           and stayed_solid(bad.heat_history, job.frame, from, until)
       }
@@ -154,7 +162,7 @@ pub type House {
       every cut in @plant.power_cuts { job.span.end <= cut.start or cut.end <= job.span.start }
     }
   }
-  claim if @plant.hoist.needs_power and @plant.bad_day is some(day) {
+  claim if @plant.hoist.needs_power and @plant.bad_day?.day is some(day) {
     every job in @jobs { not @plant.is_cut_on(day, job.span.start, job.span.end) }
   }
   // The tank runs once for each minute on the clock, and has power only outside the cuts.
@@ -239,7 +247,7 @@ pub fn House.new(plant: Plant) -> House {
     plant,
     now: plant.start,
     tank: Tank(plant, plant.expected_day()),
-    bad_tank: if plant.bad_day is some(day) { Tank(plant, day) } else { none },
+    bad_tank: if plant.bad_day is some(bad_day) { Tank(plant, bad_day.day) } else { none },
     shelves,
   }
 }
@@ -296,7 +304,7 @@ pub fn House.wait_until(edit self, time: Minute) {
 spec fn House.may_hoist(self, minutes: Int) -> Bool {
   ends = @now + minutes
   is_clear = every cut in @plant.power_cuts { ends <= cut.start or cut.end <= @now }
-  is_cut_on_bad_day = @plant.bad_day is some(day) and @plant.is_cut_on(day, @now, ends)
+  is_cut_on_bad_day = @plant.bad_day?.day is some(day) and @plant.is_cut_on(day, @now, ends)
   @plant.is_round(@now)
     and ends <= @plant.end()
     and ((is_clear and not is_cut_on_bad_day) or not @plant.hoist.needs_power)
@@ -304,8 +312,8 @@ spec fn House.may_hoist(self, minutes: Int) -> Bool {
 
 pub spec fn House.may_harvest(self, frame: FrameId) -> Bool {
   @tank.may_lift(frame)
-    and (if @bad_tank is some(bad) {
-      wait = min(@plant.spare_minutes, @now - @plant.start)
+    and (if @bad_tank is some(bad) and @plant.bad_day is some(bad_day) {
+      wait = min(bad_day.spare_minutes, @now - @plant.start)
       bad.may_lift(frame)
         and @tank.solid_minutes[frame] >= wait
         and bad.solid_minutes[frame] >= wait
@@ -327,7 +335,7 @@ pub spec fn House.may_move(self, frame: FrameId) -> Bool {
 
 // The bad day's cuts cover the expected day's.
 fn House.always_has_power(self, during: Span) -> Bool {
-  if @plant.bad_day is some(day) {
+  if @plant.bad_day?.day is some(day) {
     @plant.has_power_on(day, during)
   } else {
     @plant.has_power(during)
@@ -344,9 +352,13 @@ fn House.can_hoist(self, minutes: Int) -> Bool {
 }
 
 fn House.is_ready(self, frame: FrameId) -> Bool {
-  bad = @bad_tank else return @tank.is_solid(frame)
-  elapsed = @now - @plant.start
-  bad.has_time_to_spare(frame, elapsed) and @tank.has_time_to_spare(frame, elapsed)
+  if @bad_tank is some(bad) and @plant.bad_day is some(bad_day) {
+    // A frame that has been solid ever since the start needn't wait for its spare minutes.
+    wait = min(bad_day.spare_minutes, @now - @plant.start)
+    bad.has_been_solid_for(frame, wait) and @tank.has_been_solid_for(frame, wait)
+  } else {
+    @tank.is_solid(frame)
+  }
 }
 
 pub fn House.can_harvest(self, frame: FrameId) -> Bool {
@@ -388,7 +400,7 @@ pub fn House.harvest(edit self, frame: FrameId) {
   claim @now == old @now + @plant.hoist.harvest_minutes
   claim @jobs[@jobs.size - 1].task is :harvest(lifted) and (old @tank.heats)[frame] == lifted.heat
   claim if old @bad_tank is some(bad) {
-    @jobs[@jobs.size - 1].task is :harvest(lifted) and bad.heats[frame] == lifted.bad_day_heat
+    @jobs[@jobs.size - 1].task is :harvest(lifted) and bad.heats[frame] == lifted.bad_day?.heat
   }
 
   // No ice stays behind to be harvested twice.
@@ -399,30 +411,31 @@ pub fn House.harvest(edit self, frame: FrameId) {
   harvest = Harvest {
     can: @plant.frames[frame].can,
     blocks: @plant.frames[frame].cans,
-    spare: @bad_tank.map(bad => Spare {
-      expected_day: @tank.solid_minutes[frame],
-      bad_day: bad.solid_minutes[frame],
-    }),
     heat: @tank.lift(frame),
-    bad_day_heat: if edit @bad_tank is some(bad) { bad.lift(frame) } else { none },
+    bad_day: if edit @bad_tank is some(bad) {
+      spare = Spare { expected_day: @tank.solid_minutes[frame], bad_day: bad.solid_minutes[frame] }
+      BadDayHarvest { heat: bad.lift(frame), spare }
+    } else {
+      none
+    },
   }
 
   spec until = span.start - @plant.start
   prove if @bad_tank is some(bad) {
-    harvest.spare is some(spare)
+    harvest.bad_day?.spare is some(spare)
       and is_solid_run(@tank.heat_history, frame, until, spare.expected_day)
       and is_solid_run(bad.heat_history, frame, until, spare.bad_day)
   }
 
   @wait_until(span.end)
   prove if @bad_tank is some(bad) {
-    harvest.spare is some(spare)
+    harvest.bad_day?.spare is some(spare)
       and is_solid_run(@tank.heat_history, frame, until, spare.expected_day)
       and is_solid_run(bad.heat_history, frame, until, spare.bad_day)
   }
 
-  prove if @bad_tank is some(bad) {
-    from = max(until - @plant.spare_minutes, 0)
+  prove if @bad_tank is some(bad) and @plant.bad_day is some(bad_day) {
+    from = max(until - bad_day.spare_minutes, 0)
     stayed_solid(@tank.heat_history, frame, from, until)
       and stayed_solid(bad.heat_history, frame, from, until)
   }

@@ -1,4 +1,4 @@
-import ./plant { Day, RoundMinutes }
+import ./plant { BadDay, Day, RoundMinutes }
 import ./samples { plant_with }
 
 test "a frame with the thinnest liquid core can't be harvested" {
@@ -96,7 +96,7 @@ test "a harvest waits until its frame is solid on the bad day" {
   }
 
   expect first_harvest(made) < first_harvest(worse) < made.end()
-  expect first_harvest(Plant { ..made, bad_day: day }) == first_harvest(worse)
+  expect first_harvest(Plant { ..made, bad_day: BadDay { day } }) == first_harvest(worse)
 }
 
 // This agitator puts in more heat than the compressor takes out, so a longer cut helps.
@@ -107,7 +107,7 @@ test "a harvest waits for the expected day, if that's the slower one" {
   made.hoist.needs_power = false
   made.power_cuts = [Span { start: 300, end: 400 }]
   early = Plant { ..made, power_cuts: [Span { start: 0, end: 400 }] }
-  bad_day = Day { ..made.expected_day(), cuts_early_minutes: 300 }
+  bad_day = BadDay { day: Day { ..made.expected_day(), cuts_early_minutes: 300 } }
   expect first_harvest(early) < first_harvest(made)
   expect first_harvest(Plant { ..made, bad_day }) == first_harvest(made)
 }
@@ -116,7 +116,8 @@ test "an electric hoist keeps out of a stretched cut, and a hand-worked one goes
   (begins, is_clear) = each((15, true), (16, false), (46, false), (47, true))
   var made = plant_with([:solid, :empty], [(2, 1)])
   made.power_cuts = [Span { start: 30, end: 40 }]
-  made.bad_day = Day { ..made.expected_day(), cuts_early_minutes: 5, cuts_late_minutes: 7 }
+  day = Day { ..made.expected_day(), cuts_early_minutes: 5, cuts_late_minutes: 7 }
+  made.bad_day = BadDay { day }
   made.hoist.needs_power = each(true, false)
   var house = House(made)
   house.wait_until(begins)
@@ -128,7 +129,8 @@ test "a cut is stretched unless it has ended by the start, even from after the l
   (start, end, is_clear) = each((-9, 0, true), (-9, 1, false), (129, 140, false), (130, 140, true))
   var made = plant_with([:solid], [(1, 1)])
   made.power_cuts = [Span { start, end }]
-  made.bad_day = Day { ..made.expected_day(), cuts_early_minutes: 90, cuts_late_minutes: 90 }
+  day = Day { ..made.expected_day(), cuts_early_minutes: 90, cuts_late_minutes: 90 }
+  made.bad_day = BadDay { day }
   var house = House(made)
   house.wait_until(30)
   expect house.can_harvest(0) == is_clear
@@ -137,15 +139,14 @@ test "a cut is stretched unless it has ended by the start, even from after the l
 test "a harvest waits for its spare minutes, counted from 0 in the first solid minute" {
   var made = plant_with([each(:water, :empty, :ice_mm(74))], [(40, 10)])
   solid_at = first_harvest(made)
-  made.bad_day = made.expected_day()
-  made.spare_minutes = each(0, 1, 1440)
-  expect first_harvest(made) == solid_at + made.spare_minutes
+  spare_minutes = each(0, 1, 1440)
+  made.bad_day = BadDay { day: made.expected_day(), spare_minutes }
+  expect first_harvest(made) == solid_at + spare_minutes
 }
 
 test "a frame that has been solid ever since the start needn't wait" {
   var made = plant_with([each(:solid, :ice_mm(75))], [(40, 10)])
-  made.bad_day = made.expected_day()
-  made.spare_minutes = 1440
+  made.bad_day = BadDay { day: made.expected_day(), spare_minutes: 1440 }
   var house = House(made)
   house.wait_until(each(0, 1, 600))
   expect house.can_harvest(0)
@@ -154,21 +155,20 @@ test "a frame that has been solid ever since the start needn't wait" {
 test "thawing on just the bad day restarts that day's count" {
   var made = plant_with([:solid], [(72, 10)])
   made.power_cuts = [Span { start: 0, end: 6 * 60 }]
-  made.bad_day = Day { ..made.expected_day(), cuts_late_minutes: 24 * 60 }
+  day = Day { ..made.expected_day(), cuts_late_minutes: 24 * 60 }
+  made.bad_day = BadDay { day }
   refrozen_at = first_harvest(made)
-  made.spare_minutes = 45
+  made.bad_day = BadDay { day, spare_minutes: 45 }
   var house = House(made)
   begins = house.wait_for_harvest(0)
   house.harvest(0)
   expect 30 * 60 < refrozen_at and begins == refrozen_at + 45
-  expect house.jobs[0].task is :harvest(harvest)
-    and harvest.spare == Spare { expected_day: begins, bad_day: 45 }
+  expect house.jobs[0].spare() == Spare { expected_day: begins, bad_day: 45 }
 }
 
 test "a frame that began solid has to wait once it's been refilled" {
   var made = plant_with([:solid], [(40, 10)])
-  made.bad_day = made.expected_day()
-  made.spare_minutes = 600
+  made.bad_day = BadDay { day: made.expected_day(), spare_minutes: 600 }
   var house = House(made)
   house.wait_until(700)
   house.harvest(0)

@@ -5,8 +5,8 @@ import unicode
 import ./can { Can, Millimetres }
 import ./clock { Minute, Span, Time, date_and_time, minutes_per_day }
 import ./plant {
-  Blocks, CanId, CompressorSpec, Contents, Day, Frame, HoistSpec, Margin, Order, Plant, Rating,
-  Stock, StoreSpec, TankSpec, WaterCelsius, are_boats_in_order, is_stock_in_order,
+  BadDay, Blocks, CanId, CompressorSpec, Contents, Day, Frame, HoistSpec, Margin, Order, Plant,
+  Rating, Stock, StoreSpec, TankSpec, WaterCelsius, are_boats_in_order, is_stock_in_order,
 }
 
 // A longer wait for the next boat is taken for a mistyped year.
@@ -121,7 +121,7 @@ fn Entries.to_order(self, entry: OrderEntry) -> Order {
   Order { boat: entry.boat, departs, can: @find_can(entry.can), blocks: entry.blocks }
 }
 
-fn Entries.to_day(self, entry: BadDayEntry) -> Day {
+fn Entries.to_bad_day(self, entry: BadDayEntry) -> BadDay {
   cooling_kw = entry.cooling_kw else @compressor.cooling_kw
   if cooling_kw > @compressor.cooling_kw {
     fail Invalid {
@@ -134,12 +134,14 @@ fn Entries.to_day(self, entry: BadDayEntry) -> Day {
     fail Invalid { message: "\"bad_day.water_c\": can't be below the tank's {@tank.water_c}" }
   }
 
-  Day {
+  day = Day {
     compressor: CompressorSpec { ..@compressor, cooling_kw },
     water_c,
     cuts_early_minutes: entry.cuts_early_minutes,
     cuts_late_minutes: entry.cuts_late_minutes,
   }
+
+  BadDay { day, spare_minutes: entry.spare_minutes }
 }
 
 fn Entries.sorted_stock(self) -> List<Stock> {
@@ -182,7 +184,7 @@ pub fn parse(source: [u8]) -> Plant {
   }
 
   // A bad day never has more cooling, or colder water, than the expected one.
-  claim if succeeds and result.bad_day is some(day) {
+  claim if succeeds and result.bad_day?.day is some(day) {
     day.compressor.cooling_kw <= result.compressor.cooling_kw and day.water_c >= result.tank.water_c
   }
 
@@ -202,7 +204,6 @@ pub fn parse(source: [u8]) -> Plant {
     stock: entries.sorted_stock(),
     power_cuts: entries.power_cuts.map(cut => Span { start: cut.from.minute, end: cut.to.minute }),
     orders,
-    bad_day: entries.bad_day.map(entry => entries.to_day(entry)),
-    spare_minutes: entries.bad_day?.spare_minutes else 0,
+    bad_day: entries.bad_day.map(entry => entries.to_bad_day(entry)),
   }
 }

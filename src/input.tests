@@ -183,20 +183,20 @@ test "every field of a bad day reaches the plant" {
   minutes = `"cuts_early_minutes": 1, "cuts_late_minutes": 2, "spare_minutes": 3`
   bad_day = "\{{minutes}, \"cooling_kw\": 4.5, \"water_c\": 35.5}"
   parsed = parse(sample_with(`"orders"`, with_bad_day(bad_day)))
-  expect parsed.spare_minutes == 3
-    and parsed.bad_day == Day {
+  expect parsed.bad_day?.spare_minutes == 3
+    and parsed.bad_day?.day == Day {
       compressor: CompressorSpec { cooling_kw: 4.5, electric_kw: 3.5 },
       water_c: 35.5,
       cuts_early_minutes: 1,
       cuts_late_minutes: 2,
     }
 
-  expect Plant { ..parsed, bad_day: none, spare_minutes: 0 } == parse(sample_bytes)
+  expect Plant { ..parsed, bad_day: none } == parse(sample_bytes)
 }
 
 test "an empty bad day is the same as the expected one" {
   parsed = parse(every_field.replace(`"orders"`, with_bad_day(`{}`)))
-  expect parsed.bad_day == parsed.expected_day() and parsed.spare_minutes == 0
+  expect parsed.bad_day == BadDay { day: parsed.expected_day(), spare_minutes: 0 }
 }
 
 test "refuses a bad day that's better than the expected one" {

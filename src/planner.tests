@@ -1,7 +1,7 @@
 import ./audit
 import ./can { Can }
 import ./input
-import ./plant { Order, RoundMinutes }
+import ./plant { BadDay, Order, RoundMinutes }
 import ./samples { BadDaySketch, Sketch, plant_with }
 
 const harbor: [u8] = embed "../examples/harbor.json"
@@ -116,7 +116,7 @@ test "every plan for a bad day passes the audit on both days" (sketch: Sketch, b
 test "a bad day that's no worse changes no schedule" (sketch: Sketch, order: HarvestOrder) {
   set_time_limit(120s)
   made = sketch.to_plant()
-  same = Plant { ..made, bad_day: made.expected_day() }
+  same = Plant { ..made, bad_day: BadDay { day: made.expected_day() } }
   turns = [made, same].map(
     plant => best_plan(House(plant), order, 10).house.jobs.map(job => (job.frame, job.span))
   )

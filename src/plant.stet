@@ -78,6 +78,10 @@ pub data Day {
   cuts_late_minutes: Margin = 0,
 }
 
+// A second day that the schedule has to work on. A harvest waits until its frame has been solid for
+// `spare_minutes` on each of the two.
+pub data BadDay { day: Day, spare_minutes: Margin = 0 }
+
 pub data Plant {
   start: Minute,
   tank: TankSpec,
@@ -89,8 +93,7 @@ pub data Plant {
   stock: List<Stock>,  // Oldest first.
   power_cuts: List<Span>,
   orders: List<Order>,  // In order of departure.
-  bad_day: Day? = none,
-  spare_minutes: Margin = 0,  // With a bad day, how long a frame must be solid on each of the two.
+  bad_day: BadDay? = none,
   round_minutes: RoundMinutes? = none,  // Jobs start only at multiples of this on the clock.
 }
 
@@ -148,6 +151,11 @@ pub fn Plant.expected_day(self) -> Day {
   Day { compressor: @compressor, water_c: @tank.water_c }
 }
 
+// The soonest that a frame may be harvested, if it turns solid at `solid_at`.
+pub fn Plant.ready_at(self, solid_at: Minute) -> Minute {
+  if @bad_day is some(bad_day) { solid_at + bad_day.spare_minutes } else { solid_at }
+}
+
 pub fn Plant.has_power(self, during: Span) -> Bool {
   not @power_cuts.any(cut => cut.overlaps(during))
 }
@@ -175,10 +183,13 @@ pub fn Plant.has_power_on(self, day: Day, during: Span) -> Bool {
 // The cut has ended by the start, or doesn't begin before the last boat leaves on either day.
 pub fn Plant.is_outside(self, cut: Span) -> Bool {
   // A cut is outside just when it takes none of the plan's minutes, even on the bad day.
-  claim result
-    != Plant { ..self, power_cuts: [cut] }.is_cut_on(@bad_day else @expected_day(), @start, @end())
+  claim result != Plant { ..self, power_cuts: [cut] }.is_cut_on(
+    @bad_day?.day else @expected_day(),
+    @start,
+    @end(),
+  )
 
-  cut.end <= @start or @end() <= cut.start - (@bad_day?.cuts_early_minutes else 0)
+  cut.end <= @start or @end() <= cut.start - (@bad_day?.day.cuts_early_minutes else 0)
 }
 
 pub fn Plant.frame_milligrams(self, frame: FrameId) -> Int {

@@ -122,8 +122,7 @@ fn books(house: House) -> Text {
 fn spare_minutes(house: House) -> Text {
   var rows = List<Row>()
   for job in house.jobs {
-    :harvest(harvest) = job.task else continue
-    spare = harvest.spare else panic("a harvest records its spare minutes if there's a bad day")
+    spare = job.spare() else continue
     elapsed = job.span.start - house.plant.start
     rows.push([
       date_and_time(job.span.start),

@@ -2,7 +2,8 @@
 import ./can { Can }
 import ./clock { Span }
 import ./plant {
-  Blocks, CompressorSpec, Contents, Day, Frame, HoistSpec, Order, Plant, Stock, StoreSpec, TankSpec,
+  BadDay, Blocks, CompressorSpec, Contents, Day, Frame, HoistSpec, Order, Plant, Stock, StoreSpec,
+  TankSpec,
 }
 
 // A plant with a frame of ten 25 kg cans for each of `frames`. Each order is an hour and a number
@@ -97,11 +98,12 @@ pub data BadDaySketch { early: Hour, late: Hour, lost_cooling: Hour, warmer_c: H
 
 pub fn BadDaySketch.add_to(self, edit plant: Plant) {
   cooling_kw = plant.compressor.cooling_kw * F64(30 - @lost_cooling) / 30.0
-  plant.spare_minutes = @spare.pow(2)
-  plant.bad_day = Day {
+  day = Day {
     compressor: CompressorSpec { ..plant.compressor, cooling_kw },
     water_c: plant.tank.water_c + F64(@warmer_c),
     cuts_early_minutes: @early.pow(2),
     cuts_late_minutes: @late.pow(2),
   }
+
+  plant.bad_day = BadDay { day, spare_minutes: @spare.pow(2) }
 }

@@ -112,9 +112,9 @@ pub fn Tank.is_solid(self, frame: FrameId) -> Bool {
   @heats[frame] is some(heat) and is_solid(heat)
 }
 
-// A frame that has been solid ever since the start needn't wait for its spare minutes.
-pub fn Tank.has_time_to_spare(self, frame: FrameId, elapsed: Int) -> Bool {
-  @is_solid(frame) and @solid_minutes[frame] >= min(@plant.spare_minutes, elapsed)
+// The minutes are counted only in a plan with a bad day.
+pub fn Tank.has_been_solid_for(self, frame: FrameId, minutes: Int) -> Bool {
+  @is_solid(frame) and @solid_minutes[frame] >= minutes
 }
 
 pub fn Tank.frames_freezing(self) -> Int {
