@@ -252,7 +252,8 @@ pub fn House.new(plant: Plant) -> House {
   }
 }
 
-// The tank whose freezing is likely to set the pace.
+// The bad day's tank, if there is one. Its power cuts cover the expected day's, and its freezing is
+// likely to set the pace.
 pub fn House.worst_tank(self) -> read Tank { @bad_tank else @tank }
 
 fn House.load_next_boat(edit self) {
@@ -285,8 +286,8 @@ pub fn House.pass_minute(edit self) {
 
   @load_departing_boats()
   minute = Span { start: @now, end: @now + 1 }
-  @tank.run_minute(@plant.has_power(minute))
-  if edit @bad_tank is some(bad) { bad.run_minute(@plant.has_power_on(bad.day, minute)) }
+  @tank.run_minute(@plant.has_power(@tank.day, minute))
+  if edit @bad_tank is some(bad) { bad.run_minute(@plant.has_power(bad.day, minute)) }
   @now += 1
 }
 
@@ -333,22 +334,13 @@ pub spec fn House.may_move(self, frame: FrameId) -> Bool {
   @may_harvest(frame) or @may_refill(frame)
 }
 
-// The bad day's cuts cover the expected day's.
-fn House.always_has_power(self, during: Span) -> Bool {
-  if @plant.bad_day?.day is some(day) {
-    @plant.has_power_on(day, during)
-  } else {
-    @plant.has_power(during)
-  }
-}
-
 pub fn House.is_at_round_time(self) -> Bool { @plant.round_up(@now) == @now }
 
 fn House.can_hoist(self, minutes: Int) -> Bool {
   span = Span { start: @now, end: @now + minutes }
   @is_at_round_time()
     and span.end <= @plant.end()
-    and (not @plant.hoist.needs_power or @always_has_power(span))
+    and (not @plant.hoist.needs_power or @plant.has_power(@worst_tank().day, span))
 }
 
 fn House.is_ready(self, frame: FrameId) -> Bool {

@@ -156,10 +156,6 @@ pub fn Plant.ready_at(self, solid_at: Minute) -> Minute {
   if @bad_day is some(bad_day) { solid_at + bad_day.spare_minutes } else { solid_at }
 }
 
-pub fn Plant.has_power(self, during: Span) -> Bool {
-  not @power_cuts.any(cut => cut.overlaps(during))
-}
-
 // Some power cut, as it's stretched on this day, covers a minute from `from` up to `to`.
 pub spec fn Plant.is_cut_on(self, day: Day, from: Int, to: Int) -> Bool {
   any cut in @power_cuts {
@@ -171,13 +167,15 @@ pub spec fn Plant.is_cut_on(self, day: Day, from: Int, to: Int) -> Bool {
 
 // Widening the span comes to the same as stretching every cut. It's never widened past the start,
 // since a cut that had ended by then isn't stretched.
-pub fn Plant.has_power_on(self, day: Day, during: Span) -> Bool {
+pub fn Plant.has_power(self, day: Day, during: Span) -> Bool {
   claim result == not @is_cut_on(day, during.start, during.end)
 
-  @has_power(Span {
+  widened = Span {
     start: max(during.start - day.cuts_late_minutes, @start),
     end: during.end + day.cuts_early_minutes,
-  })
+  }
+
+  not @power_cuts.any(cut => cut.overlaps(widened))
 }
 
 // The cut has ended by the start, or doesn't begin before the last boat leaves on either day.
