@@ -15,10 +15,10 @@ pub table HarvestOrder | label: Str {
 }
 
 // From `from` until the store can fill this order or its boat leaves, no warm cans enter the brine.
-pub data Pause { order: OrderId, from: Minute }
+pub data Pause { order_id: OrderId, from: Minute }
 
 pub data Tactics {
-  order: HarvestOrder,
+  harvest_order: HarvestOrder,
   // Refills wait while this many frames are freezing.
   max_freezing: Int,
   // A frame is filled for a boat only if it has this share of its ideal freezing time to be ready
@@ -148,7 +148,7 @@ fn Foreman.refill_need(self, can: CanId) -> Need? {
 }
 
 fn Foreman.is_in_force(self, pause: Pause) -> Bool {
-  order = @house.plant.orders[pause.order]
+  order = @house.plant.orders[pause.order_id]
   pause.from <= @house.now < order.departs
     and @first_need(order.can, order.departs, [])?.departs == order.departs
 }
@@ -197,7 +197,7 @@ fn Foreman.next_frame(self) -> FrameId? {
 
   if not @house.is_at_round_time() { return none }  // This only saves rehearsing the sales.
   plant = @house.plant
-  match @tactics.order {
+  match @tactics.harvest_order {
     :next_boat => @first_waiting((id, need) => (need.departs, -plant.frame_milligrams(id)))
     :rotation => @first_waiting((id, _) => (@last_moved[id], 0))
     :biggest_first => @first_waiting((id, need) => (-plant.frame_milligrams(id), need.departs))
@@ -233,14 +233,14 @@ pub fn run_within(take opening: House, tactics: Tactics, milligrams: i128) -> Ho
 
   var foreman = Foreman(opening, tactics)
   while foreman.house.now < foreman.house.plant.end() {
-    gone = foreman.house.sales.size
+    earlier_sales = foreman.house.sales.size
     if foreman.next_frame() is some(frame) {
       foreman.move(frame)
     } else {
       foreman.house.pass_minute()
     }
 
-    if foreman.house.is_newly_short(gone, milligrams) { return none }
+    if foreman.house.is_newly_short(earlier_sales, milligrams) { return none }
   }
 
   foreman.house.finish()

@@ -2,7 +2,7 @@ import ./clock { Span }
 import ./plant { BadDay, Day }
 import ./samples { Sketch, plant_with }
 
-const plain = Tactics { order: :next_boat, max_freezing: 99 }
+const plain = Tactics { harvest_order: :next_boat, max_freezing: 99 }
 
 fn refills(house: House) -> List<Minute> {
   house.jobs.filter(job => job.task is :refill).map(job => job.span.start)
@@ -12,7 +12,7 @@ test "fills only the frames that the orders need" {
   made = plant_with([:empty, :empty, :empty], [(24, 15)])
   house = run(House(made), plain)
   expect refills(house) == [0, 10] and house.blocks_short() == 0
-  expect refills(run(House(made), Tactics { ..plain, order: :keep_full })).size == 6
+  expect refills(run(House(made), Tactics { ..plain, harvest_order: :keep_full })).size == 6
 }
 
 test "fills nothing for a boat that leaves too soon" {
@@ -44,19 +44,20 @@ test "harvests ahead of a power cut that lasts past the departure" {
 }
 
 test "each harvest order picks its own frame" {
-  (order, first) =
+  (harvest_order, first) =
     each((HarvestOrder.rotation, 0), (:next_boat, 1), (:biggest_first, 2), (:best_fit, 3))
   var made = plant_with([:solid, :solid, :solid, :solid], [(1, 5), (2, 4)])
   made.orders[0].can = 1
   made.frames[1].can = 1
   made.frames[2].cans = 20
   made.frames[3].cans = 4
-  expect run(House(made), Tactics { ..plain, order }).jobs[0].frame == first
+  expect run(House(made), Tactics { ..plain, harvest_order }).jobs[0].frame == first
 }
 
 test "in rotation, a frame that has just been moved waits for the others" {
   made = plant_with([:solid, :solid, :solid], [(1, 30), (40, 30)])
-  house = run(House(made), Tactics { ..plain, order: each(HarvestOrder.rotation, :keep_full) })
+  house =
+    run(House(made), Tactics { ..plain, harvest_order: each(HarvestOrder.rotation, :keep_full) })
   expect house.jobs[..6].map(job => job.frame) == [0, 1, 2, 0, 1, 2]
 }
 
@@ -64,7 +65,7 @@ test "a pause keeps warm cans out until the next boat's ice is harvested" {
   made = plant_with([:ice_mm(55), :empty, :empty, :empty], [(5, 10), (40, 30)])
   expect run(House(made), plain).blocks_short() == 10
 
-  paused = run(House(made), Tactics { ..plain, pauses: [Pause { order: 0, from: 0 }] })
+  paused = run(House(made), Tactics { ..plain, pauses: [Pause { order_id: 0, from: 0 }] })
   expect paused.blocks_short() == 0 and refills(paused)[0] == paused.jobs[0].span.end
 }
 
@@ -92,7 +93,7 @@ test "a late refill leaves room for the spare minutes" {
 test "keep-full harvests as soon as the spare minutes allow" {
   var made = plant_with([:water], [(72, 1)])
   made.bad_day = BadDay { day: Day { ..made.expected_day(), water_c: 35.0 }, spare_minutes: 20 }
-  jobs = run(House(made), Tactics { ..plain, order: :keep_full }).jobs
+  jobs = run(House(made), Tactics { ..plain, harvest_order: :keep_full }).jobs
   spares = jobs.filter_map(job => job.spare())
   expect spares.size >= 3 and spares.all(spare => spare.bad_day == 20 and spare.expected_day > 20)
 }
@@ -102,7 +103,7 @@ test "keep-full does each job at the first round time that it can" {
   made.start = 1
   made.hoist.harvest_minutes = 16
   made.round_minutes = 15
-  jobs = run(House(made), Tactics { ..plain, order: :keep_full }).jobs
+  jobs = run(House(made), Tactics { ..plain, harvest_order: :keep_full }).jobs
   expect jobs.map(job => (job.span.start, job.span.end))
     == [(15, 31), (45, 61), (75, 85), (90, 100)]
 }

@@ -485,13 +485,13 @@ fn House.milligrams_short_in(self, sales: [Sale]) -> i128 {
 pub fn House.milligrams_short(self) -> i128 { @milligrams_short_in(@sales) }
 
 pub fn House.early_milligrams_short(self) -> i128 {
-  @milligrams_short_in(@sales.first_items(@plant.early_orders()))
+  @milligrams_short_in(@sales.first_items(@plant.early_order_count()))
 }
 
-// An order after the first `gone` has gone short, and the total is now over `milligrams`. It's
+// A sale after the `earlier_sales` has gone short, and the total is now over `milligrams`. It's
 // quick enough to ask in every minute.
-pub fn House.is_newly_short(self, gone: Size, milligrams: i128) -> Bool {
-  @sales[gone..].any(sale => sale.short > 0) and @milligrams_short() > milligrams
+pub fn House.is_newly_short(self, earlier_sales: Size, milligrams: i128) -> Bool {
+  @sales[earlier_sales..].any(sale => sale.short > 0) and @milligrams_short() > milligrams
 }
 
 pub fn House.kg_short(self) -> F64 { F64(@milligrams_short()) / 1e6 }

@@ -33,8 +33,9 @@ fn main() -> u8 {
   var plant = input.parse(source) catch e { return report_error(exit_bad_input, e.message) }
   plant.round_minutes = options.round
   plans = planner.compare(plant)
-  order = options.order else plans[0].order
-  chosen = plans.first_where(plan => plan.order == order) else panic("each order has a plan")
+  harvest_order = options.order else plans[0].harvest_order
+  chosen = plans.first_where(plan => plan.harvest_order == harvest_order)
+    else panic("each order has a plan")
   io.with_stdout(print => print(report.render(plans, chosen))) catch e {
     return report_error(exit_lost_output, "the output is incomplete: {e}")
   }

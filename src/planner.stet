@@ -13,7 +13,7 @@ const default_effort = 50_000_000
 // A short plan gains little from more random changes than this.
 const max_repairs = 2000
 
-pub type Plan { pub readonly order: HarvestOrder, pub readonly house: House }
+pub type Plan { pub readonly harvest_order: HarvestOrder, pub readonly house: House }
   // Only a finished plan can be printed, so no boat's shortfall is left out.
   claim @house.sales.size == @house.plant.orders.size
 
@@ -44,8 +44,8 @@ type Search {
 }
   claim @best.has_finished(@opening.plant)
 
-fn Search.new(take opening: House, order: HarvestOrder, trials: Int) -> Search {
-  tactics = Tactics { order, max_freezing: opening.plant.frames.size }
+fn Search.new(take opening: House, harvest_order: HarvestOrder, trials: Int) -> Search {
+  tactics = Tactics { harvest_order, max_freezing: opening.plant.frames.size }
   best = foreman.run(opening, tactics)
   Search { opening, tactics, best, trials_left: trials }
 }
@@ -77,12 +77,12 @@ fn Search.tune_timing(edit self) {
 
 // Tries keeping warm cans out of the brine before each boat that's short.
 fn Search.add_pauses(edit self) {
-  for id, order in @opening.plant.orders {
-    if id < @opening.sales.size { continue }
+  for order_id, order in @opening.plant.orders {
+    if order_id < @opening.sales.size { continue }
     for hours in [3, 6, 12, 24] {
-      if @best.sales[id].short == 0 { break }
+      if @best.sales[order_id].short == 0 { break }
       var tactics = @tactics
-      tactics.pauses.push(Pause { order: id, from: order.departs - hours * 60 })
+      tactics.pauses.push(Pause { order_id, from: order.departs - hours * 60 })
       @try_tactics(tactics)
     }
   }
@@ -179,20 +179,20 @@ fn without_waste(plant: Plant, house: House) -> House? {
 }
 
 // Plans what happens after `opening`.
-fn best_plan(take opening: House, order: HarvestOrder, trials: Int) -> Plan {
+fn best_plan(take opening: House, harvest_order: HarvestOrder, trials: Int) -> Plan {
   claim result.house.has_finished(opening.plant)
 
   // Some boat loads a block from every harvest, unless the boats would get less ice without it.
-  claim if order != :keep_full {
+  claim if harvest_order != :keep_full {
     every job in result.house.unsold_harvests() {
       loses_ice(without_cycle(opening.plant, result.house, job), result.house)
     }
   }
 
-  var search = Search(opening, order, trials)
+  var search = Search(opening, harvest_order, trials)
 
   // This one is the yardstick, which shows what happens with no planning.
-  if order == :keep_full { return Plan { order, house: search.best } }
+  if harvest_order == :keep_full { return Plan { harvest_order, house: search.best } }
 
   // Shortfall is settled first, or the search could save electricity by giving up on a boat that a
   // later change would have served.
@@ -202,7 +202,7 @@ fn best_plan(take opening: House, order: HarvestOrder, trials: Int) -> Plan {
 
   // This takes as many trials as it needs, and may cost electricity.
   while without_waste(opening.plant, house) is some(leaner) { house = leaner }
-  Plan { order, house }
+  Plan { harvest_order, house }
 }
 
 fn trials_for(plant: Plant, effort: Int) -> Int {
@@ -216,7 +216,10 @@ fn best_plans(plant: Plant, effort: Int) -> List<Plan> {
   claim every plan in result { plan.house.has_finished(plant) }
   claim result.size == HarvestOrder.all.size
 
-  parallel.map(HarvestOrder.all, order => best_plan(House(plant), order, trials_for(plant, effort)))
+  parallel.map(
+    HarvestOrder.all,
+    harvest_order => best_plan(House(plant), harvest_order, trials_for(plant, effort)),
+  )
 }
 
 // The house just after the early boats have left, with the jobs of a plan for them `alone`.
@@ -238,8 +241,8 @@ fn after_early_boats(plant: Plant, alone: House) -> House {
 }
 
 // The yardstick is never planned again, so it doesn't count.
-fn Plan.leaves_early_boats_short(self, by_over: i128) -> Bool {
-  @order != :keep_full and @house.early_milligrams_short() > by_over
+fn Plan.leaves_early_boats_short(self, allowed_milligrams: i128) -> Bool {
+  @harvest_order != :keep_full and @house.early_milligrams_short() > allowed_milligrams
 }
 
 // A long plan gets few trials, so it may serve the early boats worse than a plan for them alone. If
@@ -254,20 +257,21 @@ fn protect_early_boats(plant: Plant, edit plans: List<Plan>, effort: Int) {
   claim plans.size == HarvestOrder.all.size
 
   if not plans.any(plan => plan.leaves_early_boats_short(0)) { return }
-  early = Plant { ..copy plant, orders: copy plant.orders[..plant.early_orders()] }
+  early = Plant { ..copy plant, orders: copy plant.orders[..plant.early_order_count()] }
   alone = best_plans(early, effort)
   trials = trials_for(plant, effort) / 2  // These all go to the later boats.
-  plans = parallel.map(HarvestOrder.all, order => {
-    (plan, own) = (plans[Int(order)], alone[Int(order)].house)
+  plans = parallel.map(HarvestOrder.all, harvest_order => {
+    (plan, own) = (plans[Int(harvest_order)], alone[Int(harvest_order)].house)
     if not plan.leaves_early_boats_short(own.milligrams_short()) { return plan }
-    best_plan(after_early_boats(plant, own), order, trials)
+    best_plan(after_early_boats(plant, own), harvest_order, trials)
   })
 
   // The plan that's ranked first is the one that's shown, so it has to match the best of them.
   best = alone.min_by(plan => cost(plan.house)) else panic("each order has a plan")
   while plans.find_min_by(plan => cost(plan.house)) is some(first)
       and plans[first].leaves_early_boats_short(best.house.milligrams_short()) {
-    plans[first] = best_plan(after_early_boats(plant, best.house), plans[first].order, trials)
+    plans[first] =
+      best_plan(after_early_boats(plant, best.house), plans[first].harvest_order, trials)
   }
 }
 
@@ -299,7 +303,10 @@ pub fn compare(plant: Plant, effort: Int = default_effort) -> List<Plan> {
   }
 
   var plans = best_plans(plant, effort)
-  if plant.early_orders() < plant.orders.size { protect_early_boats(plant, edit plans, effort) }
+  if plant.early_order_count() < plant.orders.size {
+    protect_early_boats(plant, edit plans, effort)
+  }
+
   rank(edit plans)
   plans
 }

@@ -18,14 +18,14 @@ type PastTheHour = Int where 0 <= it < 60
 fn kept_full(plant: Plant) -> House {
   from plant
 
-  foreman.run(House(plant), Tactics { order: :keep_full, max_freezing: plant.frames.size })
+  foreman.run(House(plant), Tactics { harvest_order: :keep_full, max_freezing: plant.frames.size })
 }
 
 test "holds back refills that would make the next boat short" {
   made = plant_with([:ice_mm(55), :empty, :empty, :empty], [(5, 10), (40, 30)])
   plans = compare(made)
   expect plans.map(plan => plan.house.blocks_short()) == [0, 0, 0, 0, 10]
-  expect plans[4].order == :keep_full
+  expect plans[4].harvest_order == :keep_full
 }
 
 test "with a small compressor, freezes one frame solid and not three halfway" {
@@ -64,7 +64,7 @@ test "plans with no frames, or no orders" {
 test "repair delays the one refill that makes a boat short" {
   var made = plant_with([:water, :empty], [(15, 2), (20, 2)])
   made.store.keeps_hours = 2
-  hasty = foreman.run(House(made), Tactics { order: :next_boat, max_freezing: 2 })
+  hasty = foreman.run(House(made), Tactics { harvest_order: :next_boat, max_freezing: 2 })
   expect hasty.blocks_short() == 2 and repair(House(made), hasty, max_repairs).blocks_short() == 0
 }
 
@@ -113,12 +113,12 @@ test "every plan for a bad day passes the audit on both days" (sketch: Sketch, b
   for plan in compare(made, small_effort) { audit.check_all(plan.house) }
 }
 
-test "a bad day that's no worse changes no schedule" (sketch: Sketch, order: HarvestOrder) {
+test "a bad day that's no worse changes no schedule" (sketch: Sketch, harvest_order: HarvestOrder) {
   set_time_limit(120s)
   made = sketch.to_plant()
   same = Plant { ..made, bad_day: BadDay { day: made.expected_day() } }
   turns = [made, same].map(
-    plant => best_plan(House(plant), order, 10).house.jobs.map(job => (job.frame, job.span))
+    plant => best_plan(House(plant), harvest_order, 10).house.jobs.map(job => (job.frame, job.span))
   )
   expect turns[0] == turns[1]
 }
@@ -213,9 +213,11 @@ fn milligrams_short_of(house: House, orders: Size) -> Int {
 fn check_early_boats(plans: [Plan], alone: [Plan]) {
   early = alone[0].house.sales.size
   for at, plan in plans {
-    if plan.order == :keep_full { continue }
+    if plan.harvest_order == :keep_full { continue }
     short = milligrams_short_of(plan.house, early)
-    expect alone.any(other => other.order == plan.order and short <= other.house.milligrams_short())
+    expect alone.any(
+      other => other.harvest_order == plan.harvest_order and short <= other.house.milligrams_short()
+    )
     if at == 0 { expect short <= alone[0].house.milligrams_short() }
   }
 }
@@ -258,10 +260,10 @@ test "a search from partway through keeps what's done, and fills the later order
 test "the early boats end at the first gap of seven days between two boats" {
   (hours, early) = each(([1, 1, 169, 400], 2), ([1, 168, 169, 400], 3), ([200, 201, 202, 203], 4))
   var made = plant_with([], hours.map(hour => (hour, 1)))
-  expect made.early_orders() == early
+  expect made.early_order_count() == early
   if early == 2 {
     made.orders[2].departs -= 1
-    expect made.early_orders() == 3
+    expect made.early_order_count() == 3
   }
 }
 

@@ -120,7 +120,7 @@ pub fn Plant.end(self) -> Minute { @orders.last()?.departs else @start }
 
 // How many of the orders are for the early boats, which are those before the first gap of a week or
 // more between one boat and the next. With no such gap, they all are.
-pub fn Plant.early_orders(self) -> Size {
+pub fn Plant.early_order_count(self) -> Size {
   claim result <= @orders.size
 
   for id in 1..@orders.size {

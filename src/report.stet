@@ -49,7 +49,7 @@ fn summary(plan: Plan) -> Text {
   }
 
   period = "{date_and_time(house.plant.start)} to {date_and_time(house.now)}"
-  "Ice plan for {period}, by {plan.order.label}\n{verdict}\n{unused_cuts(house.plant)}"
+  "Ice plan for {period}, by {plan.harvest_order.label}\n{verdict}\n{unused_cuts(house.plant)}"
 }
 
 fn comparison(plans: [Plan]) -> Text {
@@ -57,7 +57,7 @@ fn comparison(plans: [Plan]) -> Text {
   for plan in plans {
     house = plan.house
     rows.push([
-      plan.order.label,
+      plan.harvest_order.label,
       "{house.blocks_short()}",
       house.kg_short().to_fixed(0),
       house.tank.kwh().to_fixed(1),

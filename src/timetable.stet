@@ -31,7 +31,7 @@ pub fn Timetable.run_within(self, take opening: House, milligrams: i128) -> Hous
 
   var house = opening, pending = @turns.sorted_by(turn => turn.from), due = 0
   while house.now < house.plant.end() {
-    gone = house.sales.size
+    earlier_sales = house.sales.size
     while pending.get(due) is some(turn) and turn.from <= house.now { due += 1 }
     if pending[..due].find_where(turn => house.can_move(turn.frame)) is some(next) {
       house.move(pending.remove(next).frame)
@@ -40,7 +40,7 @@ pub fn Timetable.run_within(self, take opening: House, milligrams: i128) -> Hous
       house.pass_minute()
     }
 
-    if house.is_newly_short(gone, milligrams) { return none }
+    if house.is_newly_short(earlier_sales, milligrams) { return none }
   }
 
   house.finish()
@@ -67,9 +67,9 @@ fn random_frame(plant: Plant, can: CanId, edit rng: Rng) -> FrameId? {
 // Gives a frame two more turns, before the departure of a boat that's short in `house`.
 fn Timetable.add_cycle(edit self, opening: House, house: House, edit rng: Rng) {
   plant = house.plant
-  gone = opening.sales.size
-  short = rng.weighted(house.sales[gone..].map(sale => F64(sale.short))) else return
-  order = plant.orders[gone + short]
+  first_open_order = opening.sales.size
+  offset = rng.weighted(house.sales[first_open_order..].map(sale => F64(sale.short))) else return
+  order = plant.orders[first_open_order + offset]
   frame = random_frame(plant, order.can, edit rng) else return
   second = order.departs - plant.hoist.harvest_minutes - rng.below(plant.store.keeps_minutes())
   @turns.push(Turn { frame, from: second - rng.below(48 * 60) })

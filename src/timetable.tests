@@ -1,9 +1,9 @@
 import ./foreman { HarvestOrder, Tactics }
 import ./samples { Sketch, plant_with }
 
-test "an unchanged timetable repeats its schedule" (sketch: Sketch, order: HarvestOrder) {
+test "an unchanged timetable repeats its schedule" (sketch: Sketch, harvest_order: HarvestOrder) {
   made = sketch.to_plant()
-  house = foreman.run(House(made), Tactics { order, max_freezing: made.frames.size })
+  house = foreman.run(House(made), Tactics { harvest_order, max_freezing: made.frames.size })
   again = Timetable(house.jobs).run(House(made))
   expect again.jobs == house.jobs and again.sales == house.sales
 
