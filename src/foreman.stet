@@ -1,8 +1,9 @@
 // Decides what the hoist does next, by following one set of tactics until the last boat leaves.
 import ./clock { Minute }
 import ./house { House }
-import ./plant { CanId, FrameId, OrderId }
+import ./plant { CanId, FrameId, OrderId, Plant }
 import ./shelf { Lot }
+import ./trial { Crew }
 
 // Which frame gets the hoist when several are waiting for it. `keep_full` makes all the ice that it
 // can, and the others make it only for the boats' orders.
@@ -34,15 +35,14 @@ pub data Tactics {
 // Blocks that a boat would leave without, as things stand.
 data Need { departs: Minute, blocks: Int }
 
-type Foreman {
+pub type Foreman {
   tactics: Tactics,
-  house: House,
   ideal_minutes: List<Int>,  // For each size of can, how long it takes to freeze at best.
   ready_from: List<Minute>,  // For each frame, the soonest that it could be harvested.
   last_moved: List<Minute>,
 }
 
-fn Foreman.new(take house: House, take tactics: Tactics) -> Foreman {
+pub fn Foreman.new(house: House, take tactics: Tactics) -> Foreman {
   plant = house.plant
   coldest_c = min(plant.tank.setpoint_c, plant.tank.start_c)
   wall = plant.tank.stirred_w_per_m2_c
@@ -66,29 +66,29 @@ fn Foreman.new(take house: House, take tactics: Tactics) -> Foreman {
 
   var last_moved = List.filled(plant.frames.size, plant.start)
   for job in house.jobs { last_moved[job.frame] = job.span.end }
-  Foreman { tactics, house, ideal_minutes, ready_from, last_moved }
+  Foreman { tactics, ideal_minutes, ready_from, last_moved }
 }
 
 // The earliest that a harvest for a boat may end.
-fn Foreman.harvest_time(self, departs: Minute) -> Minute {
-  departs - @house.plant.store.keeps_minutes() * @tactics.lead_percent / 100
+fn Foreman.harvest_time(self, plant: Plant, departs: Minute) -> Minute {
+  departs - plant.store.keeps_minutes() * @tactics.lead_percent / 100
 }
 
 // The earliest that a harvest can end, if its frame is ready at `ready_from`.
-fn Foreman.soonest_in_store(self, ready_from: Minute) -> Minute {
-  @house.plant.round_up(ready_from) + @house.plant.hoist.harvest_minutes
+fn soonest_in_store(plant: Plant, ready_from: Minute) -> Minute {
+  plant.round_up(ready_from) + plant.hoist.harvest_minutes
 }
 
 // Rehearses the coming sales of one size, to find the first boat that leaves at `from` or later and
 // would be short. The frames in `coming` are counted on too, in that order.
-fn Foreman.first_need(self, can: CanId, from: Minute, coming: [FrameId]) -> Need? {
-  plant = @house.plant
-  stored = @house.shelves[can].lots
+fn Foreman.first_need(self, house: House, can: CanId, from: Minute, coming: [FrameId]) -> Need? {
+  plant = house.plant
+  stored = house.shelves[can].lots
 
   // This runs in every minute, so it mustn't go through the store again for each order. The oldest
   // blocks go first, so only one lot at a time is partly sold.
-  var lot = Lot { blocks: 0, good_until: @house.now }, lots_used = 0, frames_used = 0
-  for order in plant.orders[@house.sales.size..] {
+  var lot = Lot { blocks: 0, good_until: house.now }, lots_used = 0, frames_used = 0
+  for order in plant.orders[house.sales.size..] {
     if order.can != can { continue }
     var lacking = order.blocks - lot.sell(order.blocks, order.departs)
     while lacking > 0 {
@@ -97,9 +97,9 @@ fn Foreman.first_need(self, can: CanId, from: Minute, coming: [FrameId]) -> Need
         lots_used += 1
       } else {
         frame = coming.get(frames_used) else break
-        ready = @soonest_in_store(max(@ready_from[frame], @house.now))
+        ready = soonest_in_store(plant, max(@ready_from[frame], house.now))
         if ready > order.departs { break }
-        good_until = max(ready, @harvest_time(order.departs)) + plant.store.keeps_minutes()
+        good_until = max(ready, @harvest_time(plant, order.departs)) + plant.store.keeps_minutes()
         lot = Lot { blocks: plant.frames[frame].cans, good_until }
         frames_used += 1
       }
@@ -115,63 +115,67 @@ fn Foreman.first_need(self, can: CanId, from: Minute, coming: [FrameId]) -> Need
   none
 }
 
-fn Foreman.has_solid_frame(self, can: CanId) -> Bool {
-  for id, frame in @house.plant.frames {
-    if frame.can == can and @house.tank.is_solid(id) { return true }
+fn has_solid_frame(house: House, can: CanId) -> Bool {
+  for id, frame in house.plant.frames {
+    if frame.can == can and house.tank.is_solid(id) { return true }
   }
 
   false
 }
 
 // The boat that a harvest of this size would be for, if it began now.
-fn Foreman.harvest_need(self, can: CanId) -> Need? {
-  if not @has_solid_frame(can) { return none }  // This only saves rehearsing the sales.
-  ready = @house.now + @house.plant.hoist.harvest_minutes
-  need = try @first_need(can, ready, [])
-  if ready >= @harvest_time(need.departs) { need } else { none }
+fn Foreman.harvest_need(self, house: House, can: CanId) -> Need? {
+  if not has_solid_frame(house, can) { return none }  // This only saves rehearsing the sales.
+  ready = house.now + house.plant.hoist.harvest_minutes
+  need = try @first_need(house, can, ready, [])
+  if ready >= @harvest_time(house.plant, need.departs) { need } else { none }
 }
 
 // The boat that a refill of this size would be for, if it began now.
-fn Foreman.refill_need(self, can: CanId) -> Need? {
-  plant = @house.plant
+fn Foreman.refill_need(self, house: House, can: CanId) -> Need? {
+  plant = house.plant
   var coming = List<FrameId>()
   for id, frame in plant.frames {
-    if frame.can == can and not @house.tank.is_empty(id) { coming.push(id) }
+    if frame.can == can and not house.tank.is_empty(id) { coming.push(id) }
   }
 
   coming.sort_by(id => @ready_from[id])
   freezing = @ideal_minutes[can] * @tactics.allowance_percent / 100
-  ready = @soonest_in_store(plant.ready_at(@house.now + plant.hoist.refill_minutes + freezing))
-  need = try @first_need(can, ready, coming)
+  ready = soonest_in_store(plant, plant.ready_at(house.now + plant.hoist.refill_minutes + freezing))
+  need = try @first_need(house, can, ready, coming)
   slack_percent = @tactics.slack_percent else return need
   if need.departs - ready <= @ideal_minutes[can] * slack_percent / 100 { need } else { none }
 }
 
-fn Foreman.is_in_force(self, pause: Pause) -> Bool {
-  order = @house.plant.orders[pause.order_id]
-  pause.from <= @house.now < order.departs
-    and @first_need(order.can, order.departs, [])?.departs == order.departs
+fn Foreman.is_in_force(self, house: House, pause: Pause) -> Bool {
+  order = house.plant.orders[pause.order_id]
+  pause.from <= house.now < order.departs
+    and @first_need(house, order.can, order.departs, [])?.departs == order.departs
 }
 
-fn Foreman.refills_wait(self) -> Bool {
-  @house.worst_tank().frames_freezing() >= @tactics.max_freezing
-    or @tactics.pauses.any(pause => @is_in_force(pause))
+fn Foreman.refills_wait(self, house: House) -> Bool {
+  house.worst_tank().frames_freezing() >= @tactics.max_freezing
+    or @tactics.pauses.any(pause => @is_in_force(house, pause))
 }
 
 // The frames that the hoist could usefully move now, each with the need that it would meet.
-fn Foreman.waiting_frames(self) -> List<(FrameId, Need)> {
-  claim every entry in result { @house.may_move(entry.0) }
+fn Foreman.waiting_frames(self, house: House) -> List<(FrameId, Need)> {
+  claim every entry in result { house.may_move(entry.0) }
 
-  plant = @house.plant
-  refills_wait = @refills_wait()
+  plant = house.plant
+  refills_wait = @refills_wait(house)
   var waiting = List<(FrameId, Need)>()
   for can in 0..plant.cans.size {
-    harvest_need = @harvest_need(can)
-    refill_need = if refills_wait { none } else { @refill_need(can) }
+    invariant every entry in waiting { house.may_move(entry.0) }
+
+    harvest_need = @harvest_need(house, can)
+    refill_need = if refills_wait { none } else { @refill_need(house, can) }
     for id, frame in plant.frames {
+      invariant every entry in waiting { house.may_move(entry.0) }
+
       if frame.can != can { continue }
-      if harvest_need is some(need) and @house.can_harvest(id) { waiting.push((id, need)) }
-      if refill_need is some(need) and @house.can_refill(id) { waiting.push((id, need)) }
+      if harvest_need is some(need) and house.can_harvest(id) { waiting.push((id, need)) }
+      if refill_need is some(need) and house.can_refill(id) { waiting.push((id, need)) }
     }
   }
 
@@ -179,70 +183,43 @@ fn Foreman.waiting_frames(self) -> List<(FrameId, Need)> {
 }
 
 // Of the waiting frames, the one that ranks lowest. A tie goes to the one that's listed first.
-fn Foreman.first_waiting(self, rank: fn(FrameId, Need) -> (Int, Int)) -> FrameId? {
-  @waiting_frames().min_by(((id, need)) => (rank(id, need), id)).map(((id, _)) => id)
+fn Foreman.first_waiting(self, house: House, rank: fn(FrameId, Need) -> (Int, Int)) -> FrameId? {
+  @waiting_frames(house).min_by(((id, need)) => (rank(id, need), id)).map(((id, _)) => id)
 }
 
-fn Foreman.longest_unmoved(self) -> FrameId? {
+fn Foreman.longest_unmoved(self, house: House) -> FrameId? {
+  claim if result is some(frame) { house.may_move(frame) }
+
   var movable = List<FrameId>()
   for id in 0..@last_moved.size {
-    if @house.can_move(id) { movable.push(id) }
+    invariant every frame in movable { house.may_move(frame) }
+
+    if house.can_move(id) { movable.push(id) }
   }
 
   movable.min_by(id => @last_moved[id])
 }
 
-fn Foreman.next_frame(self) -> FrameId? {
-  claim if result is some(frame) { @house.may_move(frame) }
-
-  if not @house.is_at_round_time() { return none }  // This only saves rehearsing the sales.
-  plant = @house.plant
-  match @tactics.harvest_order {
-    :next_boat => @first_waiting((id, need) => (need.departs, -plant.frame_milligrams(id)))
-    :rotation => @first_waiting((id, _) => (@last_moved[id], 0))
-    :biggest_first => @first_waiting((id, need) => (-plant.frame_milligrams(id), need.departs))
-    :best_fit =>
-      @first_waiting((id, need) => ((plant.frames[id].cans - need.blocks).abs(), need.departs))
-    :keep_full => @longest_unmoved()
-  }
-}
-
-fn Foreman.move(edit self, frame: FrameId) {
-  proved require @house.may_move(frame)
-
-  @house.move(frame)
-  @last_moved[frame] = @house.now
-  plant = @house.plant
-  @ready_from[frame] = plant.ready_at(@house.now + @ideal_minutes[plant.frames[frame].can])
-}
-
-// Carries on from `opening`, and returns the house as it stands when the last boat has left.
-pub fn run(take opening: House, tactics: Tactics) -> House {
-  from opening
-
-  claim result.has_finished(opening.plant)
-
-  run_within(opening, tactics, i128.max_value()) else panic("no shortfall is over that limit")
-}
-
-// The same, but may give up once the boats are short of more than `milligrams`.
-pub fn run_within(take opening: House, tactics: Tactics, milligrams: i128) -> House? {
-  from opening
-
-  claim if result is some(house) { house.has_finished(opening.plant) }
-
-  var foreman = Foreman(opening, tactics)
-  while foreman.house.now < foreman.house.plant.end() {
-    earlier_sales = foreman.house.sales.size
-    if foreman.next_frame() is some(frame) {
-      foreman.move(frame)
-    } else {
-      foreman.house.pass_minute()
+pub Foreman is Crew {
+  fn next_frame(self, house: House) -> FrameId? {
+    if not house.is_at_round_time() { return none }  // This only saves rehearsing the sales.
+    plant = house.plant
+    match @tactics.harvest_order {
+      :next_boat => @first_waiting(house, (id, need) => (need.departs, -plant.frame_milligrams(id)))
+      :rotation => @first_waiting(house, (id, _) => (@last_moved[id], 0))
+      :biggest_first =>
+        @first_waiting(house, (id, need) => (-plant.frame_milligrams(id), need.departs))
+      :best_fit => @first_waiting(
+        house,
+        (id, need) => ((plant.frames[id].cans - need.blocks).abs(), need.departs),
+      )
+      :keep_full => @longest_unmoved(house)
     }
-
-    if foreman.house.is_newly_short(earlier_sales, milligrams) { return none }
   }
 
-  foreman.house.finish()
-  foreman.house
+  fn record_move(edit self, house: House, frame: FrameId) {
+    plant = house.plant
+    @last_moved[frame] = house.now
+    @ready_from[frame] = plant.ready_at(house.now + @ideal_minutes[plant.frames[frame].can])
+  }
 }

@@ -488,12 +488,6 @@ pub fn House.early_milligrams_short(self) -> i128 {
   @milligrams_short_in(@sales.first_items(@plant.early_order_count()))
 }
 
-// A sale after the `earlier_sales` has gone short, and the total is now over `milligrams`. It's
-// quick enough to ask in every minute.
-pub fn House.is_newly_short(self, earlier_sales: Size, milligrams: i128) -> Bool {
-  @sales[earlier_sales..].any(sale => sale.short > 0) and @milligrams_short() > milligrams
-}
-
 pub fn House.kg_short(self) -> F64 { F64(@milligrams_short()) / 1e6 }
 
 // The positions in `jobs` of the harvests from which no boat loaded a block.

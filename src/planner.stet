@@ -1,10 +1,11 @@
 // Searches for the best timing under each harvest order, and ranks the results.
 import parallel
 import random
-import ./foreman { HarvestOrder, Pause, Tactics }
+import ./foreman { Foreman, HarvestOrder, Pause, Tactics }
 import ./house { House }
 import ./plant { Plant }
 import ./timetable { Timetable }
+import ./trial
 
 // How much each stage of a search may simulate, in minutes of one frame. A longer plan gets
 // fewer trials, and the same input always gets the same plan.
@@ -46,14 +47,15 @@ type Search {
 
 fn Search.new(take opening: House, harvest_order: HarvestOrder, trials: Int) -> Search {
   tactics = Tactics { harvest_order, max_freezing: opening.plant.frames.size }
-  best = foreman.run(opening, tactics)
+  best = trial.run(Foreman(opening, tactics), opening)
   Search { opening, tactics, best, trials_left: trials }
 }
 
 fn Search.try_tactics(edit self, take tactics: Tactics) {
   if @trials_left == 0 or tactics == @tactics { return }
   @trials_left -= 1
-  house = foreman.run_within(@opening, tactics, @best.milligrams_short()) else return
+  house =
+    trial.run_within(Foreman(@opening, tactics), @opening, @best.milligrams_short()) else return
   if @goal.prefers(house, @best) {
     @best = house
     @tactics = tactics
@@ -110,7 +112,8 @@ fn repair(take opening: House, take best: House, trials: Int) -> House {
     if best.blocks_short() == opening.blocks_short() { break }
     var timetable = Timetable(current.jobs[opening.jobs.size..])
     timetable.change_at_random(opening, current, edit rng)
-    candidate = timetable.run_within(copy opening, best.milligrams_short()) else continue
+    candidate =
+      trial.run_within(timetable.replay(), copy opening, best.milligrams_short()) else continue
     if candidate.milligrams_short() < best.milligrams_short() { best = candidate }
     current = candidate
   }
@@ -128,7 +131,8 @@ fn trim(take opening: House, take best: House, trials: Int) -> House {
     if job >= best.jobs.size { continue }  // An earlier drop may have taken others with it.
     var timetable = Timetable(best.jobs[opening.jobs.size..])
     timetable.drop_cycle(job - opening.jobs.size)
-    candidate = timetable.run_within(copy opening, best.milligrams_short()) else continue
+    candidate =
+      trial.run_within(timetable.replay(), copy opening, best.milligrams_short()) else continue
     if cost(candidate) < cost(best) { best = candidate }
   }
 
@@ -144,7 +148,7 @@ fn without_cycle(plant: Plant, house: House, job: Size) -> House {
 
   var timetable = Timetable(house.jobs)
   timetable.drop_cycle(job)
-  timetable.run(House(plant))
+  trial.run(timetable.replay(), House(plant))
 }
 
 // The boats get less ice in `changed`, or the early boats do.

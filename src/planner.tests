@@ -18,7 +18,7 @@ type PastTheHour = Int where 0 <= it < 60
 fn kept_full(plant: Plant) -> House {
   from plant
 
-  foreman.run(House(plant), Tactics { harvest_order: :keep_full, max_freezing: plant.frames.size })
+  samples.run(plant, Tactics { harvest_order: :keep_full, max_freezing: plant.frames.size })
 }
 
 test "holds back refills that would make the next boat short" {
@@ -64,7 +64,7 @@ test "plans with no frames, or no orders" {
 test "repair delays the one refill that makes a boat short" {
   var made = plant_with([:water, :empty], [(15, 2), (20, 2)])
   made.store.keeps_hours = 2
-  hasty = foreman.run(House(made), Tactics { harvest_order: :next_boat, max_freezing: 2 })
+  hasty = samples.run(made, Tactics { harvest_order: :next_boat, max_freezing: 2 })
   expect hasty.blocks_short() == 2 and repair(House(made), hasty, max_repairs).blocks_short() == 0
 }
 

@@ -1,10 +1,13 @@
 // Plants for the tests. They start at minute 0.
 import ./can { Can }
 import ./clock { Span }
+import ./foreman { Foreman, Tactics }
+import ./house { House }
 import ./plant {
   BadDay, Blocks, CompressorSpec, Contents, Day, Frame, HoistSpec, Order, Plant, Stock, StoreSpec,
   TankSpec,
 }
+import ./trial
 
 // A plant with a frame of ten 25 kg cans for each of `frames`. Each order is an hour and a number
 // of blocks.
@@ -34,6 +37,13 @@ pub fn plant_with(frames: [Contents], orders: [(Int, Blocks)] = []) -> Plant {
       blocks,
     }),
   }
+}
+
+// Follows one set of tactics from the start, with no search.
+pub fn run(plant: Plant, tactics: Tactics) -> House {
+  from plant
+
+  trial.run(Foreman(House(plant), tactics), House(plant))
 }
 
 // Narrow ranges make ties and overlaps common.

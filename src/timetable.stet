@@ -3,6 +3,7 @@ import random { Rng }
 import ./clock { Minute }
 import ./house { House, Job }
 import ./plant { CanId, FrameId, Plant }
+import ./trial { Crew }
 
 // A frame is moved as soon as it can be, but not before `from`. A frame that isn't solid yet holds
 // up only its own turns, so every timetable can be run.
@@ -14,37 +15,25 @@ pub fn Timetable.new(jobs: [Job]) -> Timetable {
   Timetable { turns: jobs.map(job => Turn { frame: job.frame, from: job.span.start }) }
 }
 
-// Carries on from `opening` until the last boat has left.
-pub fn Timetable.run(self, take opening: House) -> House {
-  from opening
+// The turns that are still to be taken, soonest first.
+pub type Replay { pending: List<Turn> }
 
-  claim result.has_finished(opening.plant)
+pub fn Timetable.replay(self) -> Replay { Replay { pending: @turns.sorted_by(turn => turn.from) } }
 
-  @run_within(opening, i128.max_value()) else panic("no shortfall is over that limit")
-}
-
-// The same, but gives up as soon as the boats are short of more than `milligrams`.
-pub fn Timetable.run_within(self, take opening: House, milligrams: i128) -> House? {
-  from opening
-
-  claim if result is some(house) { house.has_finished(opening.plant) }
-
-  var house = opening, pending = @turns.sorted_by(turn => turn.from), due = 0
-  while house.now < house.plant.end() {
-    earlier_sales = house.sales.size
-    while pending.get(due) is some(turn) and turn.from <= house.now { due += 1 }
-    if pending[..due].find_where(turn => house.can_move(turn.frame)) is some(next) {
-      house.move(pending.remove(next).frame)
-      due -= 1
-    } else {
-      house.pass_minute()
+pub Replay is Crew {
+  fn next_frame(self, house: House) -> FrameId? {
+    for turn in @pending {
+      if turn.from > house.now { break }
+      if house.can_move(turn.frame) { return turn.frame }
     }
 
-    if house.is_newly_short(earlier_sales, milligrams) { return none }
+    none
   }
 
-  house.finish()
-  if house.milligrams_short() > milligrams { none } else { house }
+  fn record_move(edit self, _house: House, frame: FrameId) {
+    taken = @pending.find_where(turn => turn.frame == frame) else panic("it was the frame's turn")
+    _ = @pending.remove(taken)
+  }
 }
 
 // Removes a turn and the same frame's next one, so that its later harvests stay harvests.
