@@ -32,6 +32,11 @@ pub data Tactics {
   pauses: List<Pause> = [],
 }
 
+// These hold no refill or harvest back.
+pub fn plain_tactics(plant: Plant, harvest_order: HarvestOrder) -> Tactics {
+  Tactics { harvest_order, max_freezing: plant.frames.size }
+}
+
 // Blocks that a boat would leave without, as things stand.
 data Need { departs: Minute, blocks: Int }
 

@@ -1,11 +1,13 @@
 // Searches for the best timing under each harvest order, and ranks the results.
 import parallel
 import random
-import ./foreman { Foreman, HarvestOrder, Pause, Tactics }
+import ./foreman { Foreman, HarvestOrder, plain_tactics }
 import ./house { House }
 import ./plant { Plant }
+import ./score { cost, milligrams_missed }
 import ./timetable { Timetable }
 import ./trial
+import ./tuning
 
 // How much each stage of a search may simulate, in minutes of one frame. A longer plan gets
 // fewer trials, and the same input always gets the same plan.
@@ -17,88 +19,6 @@ const max_repairs = 2000
 pub type Plan { pub readonly harvest_order: HarvestOrder, pub readonly house: House }
   // Only a finished plan can be printed, so no boat's shortfall is left out.
   claim @house.sales.size == @house.plant.orders.size
-
-// Lower is better: the weight of ice that boats go without, then electricity, then hoist work.
-fn cost(house: House) -> (i128, Int, Int) {
-  claim result.0 == milligrams_missed(house)
-
-  tenths_of_kwh = (house.tank.kwh() * 10.0).round().to_int() else panic("the kWh are finite")
-  (house.milligrams_short(), tenths_of_kwh, house.jobs.size)
-}
-
-type Goal = least_shortfall | least_cost
-
-fn Goal.prefers(self, candidate: House, best: House) -> Bool {
-  match self {
-    :least_shortfall => candidate.milligrams_short() < best.milligrams_short()
-    :least_cost => cost(candidate) < cost(best)
-  }
-}
-
-// Changes one thing at a time, and keeps each change that brings it nearer its goal.
-type Search {
-  opening: House,
-  tactics: Tactics,
-  best: House,
-  trials_left: Int,
-  goal: Goal = :least_shortfall,
-}
-  claim @best.has_finished(@opening.plant)
-
-fn Search.new(take opening: House, harvest_order: HarvestOrder, trials: Int) -> Search {
-  tactics = Tactics { harvest_order, max_freezing: opening.plant.frames.size }
-  best = trial.run(Foreman(opening, tactics), opening)
-  Search { opening, tactics, best, trials_left: trials }
-}
-
-fn Search.try_tactics(edit self, take tactics: Tactics) {
-  if @trials_left == 0 or tactics == @tactics { return }
-  @trials_left -= 1
-  house =
-    trial.run_within(Foreman(@opening, tactics), @opening, @best.milligrams_short()) else return
-  if @goal.prefers(house, @best) {
-    @best = house
-    @tactics = tactics
-  }
-}
-
-fn Search.tune_timing(edit self) {
-  for lead_percent in [100, 75, 50, 25, 10] { @try_tactics(Tactics { ..@tactics, lead_percent }) }
-  for allowance_percent in [100, 115, 130, 160, 200] {
-    @try_tactics(Tactics { ..@tactics, allowance_percent })
-  }
-
-  frames = @opening.plant.frames.size
-  for idle in 0..frames by frames / 10 + 1 {
-    @try_tactics(Tactics { ..@tactics, max_freezing: frames - idle })
-  }
-
-  @try_tactics(Tactics { ..@tactics, slack_percent: none })
-  for slack_percent in [200, 100, 60, 30] { @try_tactics(Tactics { ..@tactics, slack_percent }) }
-}
-
-// Tries keeping warm cans out of the brine before each boat that's short.
-fn Search.add_pauses(edit self) {
-  for order_id, order in @opening.plant.orders {
-    if order_id < @opening.sales.size { continue }
-    for hours in [3, 6, 12, 24] {
-      if @best.sales[order_id].short == 0 { break }
-      var tactics = @tactics
-      tactics.pauses.push(Pause { order_id, from: order.departs - hours * 60 })
-      @try_tactics(tactics)
-    }
-  }
-}
-
-fn Search.tune(edit self, goal: Goal) {
-  @goal = goal
-  while goal == :least_cost or @best.blocks_short() > @opening.blocks_short() {
-    before = cost(@best)
-    @tune_timing()
-    @add_pauses()
-    if cost(@best) == before { return }
-  }
-}
 
 // Tactics apply to the whole plan, so they miss what only one boat needs. This changes single jobs
 // at random, and goes on from any change that does no harm, since it often takes several to help.
@@ -193,16 +113,14 @@ fn best_plan(take opening: House, harvest_order: HarvestOrder, trials: Int) -> P
     }
   }
 
-  var search = Search(opening, harvest_order, trials)
-
   // This one is the yardstick, which shows what happens with no planning.
-  if harvest_order == :keep_full { return Plan { harvest_order, house: search.best } }
+  if harvest_order == :keep_full {
+    foreman = Foreman(opening, plain_tactics(opening.plant, harvest_order))
+    return Plan { harvest_order, house: trial.run(foreman, opening) }
+  }
 
-  // Shortfall is settled first, or the search could save electricity by giving up on a boat that a
-  // later change would have served.
-  search.tune(:least_shortfall)
-  search.tune(:least_cost)
-  var house = trim(opening, repair(opening, search.best, trials), trials)
+  tuned = tuning.tune(opening, harvest_order, trials)
+  var house = trim(opening, repair(opening, tuned, trials), trials)
 
   // This takes as many trials as it needs, and may cost electricity.
   while without_waste(opening.plant, house) is some(leaner) { house = leaner }
@@ -277,11 +195,6 @@ fn protect_early_boats(plant: Plant, edit plans: List<Plan>, effort: Int) {
     plans[first] =
       best_plan(after_early_boats(plant, best.house), plans[first].harvest_order, trials)
   }
-}
-
-// The weight of ice that was ordered and not loaded.
-spec fn milligrams_missed(house: House) -> Int {
-  house.sales.sum(sale => sale.short * (house.plant.cans.get(sale.can)?.milligrams() else 0))
 }
 
 fn rank(edit plans: List<Plan>) {

@@ -1,5 +1,6 @@
 import ./audit
 import ./can { Can }
+import ./foreman { Tactics }
 import ./input
 import ./plant { BadDay, Order, RoundMinutes }
 import ./samples { BadDaySketch, Sketch, plant_with }
