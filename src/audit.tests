@@ -4,6 +4,7 @@ import ./clock { Span, time_of_day }
 import ./house { House }
 import ./plant { Plant }
 import ./tank { Tank }
+import ./waste
 
 const step_seconds = 10.0
 
@@ -95,7 +96,7 @@ pub fn check_books(house: House) {
     expect shelf.stored() == blocks.size - shelf.melted
   }
 
-  expect house.unsold_harvests() == unsold.sorted()
+  expect waste.unsold_harvests(house) == unsold.sorted()
 }
 
 // Lengths are in metres.

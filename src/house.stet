@@ -218,7 +218,7 @@ pub spec fn House.has_finished(self, plant: Plant) -> Bool {
   identical(@plant, plant) and @sales.size == plant.orders.size
 }
 
-fn fresh_lot(plant: Plant, blocks: Size, harvested: Minute) -> Lot {
+pub fn fresh_lot(plant: Plant, blocks: Size, harvested: Minute) -> Lot {
   Lot { blocks, good_until: harvested + plant.store.keeps_minutes() }
 }
 
@@ -478,41 +478,10 @@ pub fn House.blocks_short(self) -> Int {
   @sales.sum(sale => sale.short)
 }
 
-fn House.milligrams_short_in(self, sales: [Sale]) -> i128 {
+pub fn House.milligrams_short_in(self, sales: [Sale]) -> i128 {
   sales.sum(sale => i128(sale.short) * i128(@plant.cans[sale.can].milligrams()))
 }
 
 pub fn House.milligrams_short(self) -> i128 { @milligrams_short_in(@sales) }
 
-pub fn House.early_milligrams_short(self) -> i128 {
-  @milligrams_short_in(@sales.first_items(@plant.early_order_count()))
-}
-
 pub fn House.kg_short(self) -> F64 { F64(@milligrams_short()) / 1e6 }
-
-// The positions in `jobs` of the harvests from which no boat loaded a block.
-pub fn House.unsold_harvests(self) -> List<Size> {
-  var untraced = @sales, unsold = List<Size>()
-  for stock in @plant.stock { _ = trace_lot(@plant, stock, edit untraced) }
-
-  for at, job in @jobs {
-    :harvest(harvest) = job.task else continue
-    lot = Stock { can: harvest.can, blocks: harvest.blocks, harvested: job.span.end }
-    if trace_lot(@plant, lot, edit untraced) == 0 { unsold.push(at) }
-  }
-
-  unsold
-}
-
-// Takes off `sales` the blocks that came from `stock`, and returns how many that is. Boats load the
-// oldest blocks first, so all older ones must have been taken off already.
-fn trace_lot(plant: Plant, stock: Stock, edit sales: List<Sale>) -> Int {
-  var lot = fresh_lot(plant, stock.blocks, stock.harvested)
-  for edit sale in sales {
-    if sale.can == stock.can and stock.harvested <= sale.loaded_at {
-      sale.blocks -= lot.sell(sale.blocks, sale.loaded_at)
-    }
-  }
-
-  stock.blocks - lot.blocks
-}

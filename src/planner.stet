@@ -4,10 +4,11 @@ import random
 import ./foreman { Foreman, HarvestOrder, plain_tactics }
 import ./house { House }
 import ./plant { Plant }
-import ./score { cost, milligrams_missed }
-import ./timetable { Timetable }
+import ./score { cost, early_milligrams_short, milligrams_missed }
+import ./timetable { Timetable, without_cycle }
 import ./trial
 import ./tuning
+import ./waste { loses_ice, rerun_without, unsold_harvests }
 
 // How much each stage of a search may simulate, in minutes of one frame. A longer plan gets
 // fewer trials, and the same input always gets the same plan.
@@ -49,57 +50,12 @@ fn trim(take opening: House, take best: House, trials: Int) -> House {
 
   for job in reverse max(best.jobs.size - trials, opening.jobs.size)..best.jobs.size {
     if job >= best.jobs.size { continue }  // An earlier drop may have taken others with it.
-    var timetable = Timetable(best.jobs[opening.jobs.size..])
-    timetable.drop_cycle(job - opening.jobs.size)
-    candidate =
-      trial.run_within(timetable.replay(), copy opening, best.milligrams_short()) else continue
+    replay = without_cycle(opening, best, job).replay()
+    candidate = trial.run_within(replay, copy opening, best.milligrams_short()) else continue
     if cost(candidate) < cost(best) { best = candidate }
   }
 
   best
-}
-
-// The same plan, but for one job and that frame's next. Other jobs wait if they have to.
-fn without_cycle(plant: Plant, house: House, job: Size) -> House {
-  from plant
-  proved require plant.is_in_time_order()
-
-  claim result.has_finished(plant)
-
-  var timetable = Timetable(house.jobs)
-  timetable.drop_cycle(job)
-  trial.run(timetable.replay(), House(plant))
-}
-
-// The boats get less ice in `changed`, or the early boats do.
-fn loses_ice(changed: House, house: House) -> Bool {
-  changed.milligrams_short() > house.milligrams_short()
-    or changed.early_milligrams_short() > house.early_milligrams_short()
-}
-
-// Leaves out a harvest that no boat loads from, if there's one that the boats can do without. Its
-// refill goes too, unless the plan is better with that frame left solid in the tank.
-fn without_waste(plant: Plant, house: House) -> House? {
-  from plant
-  proved require plant.is_in_time_order()
-
-  claim if result is some(leaner) { leaner.has_finished(plant) }
-  claim if result is none {
-    every job in house.unsold_harvests() { loses_ice(without_cycle(plant, house, job), house) }
-  }
-
-  for job in reverse house.unsold_harvests() {
-    var leaner = without_cycle(plant, house, job)
-    frame = house.jobs[job].frame
-    if house.jobs[..job].find_last_where(earlier => earlier.frame == frame) is some(refill) {
-      unfilled = without_cycle(plant, house, refill)
-      if not loses_ice(unfilled, house) and cost(unfilled) <= cost(leaner) { leaner = unfilled }
-    }
-
-    if not loses_ice(leaner, house) { return leaner }
-  }
-
-  none
 }
 
 // Plans what happens after `opening`.
@@ -108,8 +64,8 @@ fn best_plan(take opening: House, harvest_order: HarvestOrder, trials: Int) -> P
 
   // Some boat loads a block from every harvest, unless the boats would get less ice without it.
   claim if harvest_order != :keep_full {
-    every job in result.house.unsold_harvests() {
-      loses_ice(without_cycle(opening.plant, result.house, job), result.house)
+    every job in unsold_harvests(result.house) {
+      loses_ice(rerun_without(opening.plant, result.house, job), result.house)
     }
   }
 
@@ -120,11 +76,8 @@ fn best_plan(take opening: House, harvest_order: HarvestOrder, trials: Int) -> P
   }
 
   tuned = tuning.tune(opening, harvest_order, trials)
-  var house = trim(opening, repair(opening, tuned, trials), trials)
-
-  // This takes as many trials as it needs, and may cost electricity.
-  while without_waste(opening.plant, house) is some(leaner) { house = leaner }
-  Plan { harvest_order, house }
+  trimmed = trim(opening, repair(opening, tuned, trials), trials)
+  Plan { harvest_order, house: waste.remove_all(opening.plant, trimmed) }
 }
 
 fn trials_for(plant: Plant, effort: Int) -> Int {
@@ -164,7 +117,7 @@ fn after_early_boats(plant: Plant, alone: House) -> House {
 
 // The yardstick is never planned again, so it doesn't count.
 fn Plan.leaves_early_boats_short(self, allowed_milligrams: i128) -> Bool {
-  @harvest_order != :keep_full and @house.early_milligrams_short() > allowed_milligrams
+  @harvest_order != :keep_full and early_milligrams_short(@house) > allowed_milligrams
 }
 
 // A long plan gets few trials, so it may serve the early boats worse than a plan for them alone. If

@@ -3,7 +3,7 @@ import ./can { Can }
 import ./foreman { Tactics }
 import ./input
 import ./plant { BadDay, Order, RoundMinutes }
-import ./samples { BadDaySketch, Sketch, plant_with }
+import ./samples { BadDaySketch, Sketch, kept_full, plant_with }
 
 const harbor: [u8] = embed "../examples/harbor.json"
 const harbor_bad_day: [u8] = embed "../examples/harbor_bad_day.json"
@@ -15,12 +15,6 @@ const advance_order: [u8] = embed "../test/advance_order.json"
 const small_effort = 100_000
 
 type PastTheHour = Int where 0 <= it < 60
-
-fn kept_full(plant: Plant) -> House {
-  from plant
-
-  samples.run(plant, Tactics { harvest_order: :keep_full, max_freezing: plant.frames.size })
-}
 
 test "holds back refills that would make the next boat short" {
   made = plant_with([:ice_mm(55), :empty, :empty, :empty], [(5, 10), (40, 30)])
@@ -146,56 +140,6 @@ test "every plan with round times passes the audit, whenever it starts" (
   for edit stock in made.stock { stock.harvested -= minutes_early }
   if bad is some(day) { day.add_to(edit made) }
   for plan in compare(made, small_effort) { audit.check_all(plan.house) }
-}
-
-// Does the other jobs in their own minutes, but not this harvest or the refill that follows it.
-fn is_on_time_without(house: House, harvest: Size) -> Bool {
-  var replay = House(house.plant), skipped = 0
-  for at, job in house.jobs {
-    if at >= harvest and job.frame == house.jobs[harvest].frame and skipped < 2 {
-      skipped += 1
-      continue
-    }
-
-    replay.wait_until(job.span.start)
-    if not replay.can_move(job.frame) { return false }
-    replay.move(job.frame)
-  }
-
-  true
-}
-
-// The search seldom wastes a harvest, and keep-full often does.
-test "an unsold harvest stays only if another job would be late without it" (sketch: Sketch) {
-  set_time_limit(120s)
-  made = sketch.to_plant()
-  full = kept_full(made)
-  var house = full
-  while without_waste(made, house) is some(leaner) { house = leaner }
-  audit.check_hoist(house)
-  audit.check_books(house)
-  expect house.milligrams_short() <= full.milligrams_short()
-  expect house.unsold_harvests().all(job => not is_on_time_without(house, job))
-}
-
-test "an unsold harvest takes its refill with it" {
-  var made = plant_with([:empty], [(20, 1)])
-  made.orders[0].can = 1
-  full = kept_full(made)
-  expect full.jobs.size == 3 and full.unsold_harvests() == [1]
-  expect without_waste(made, full).map(house => house.jobs.size) == 1
-}
-
-// No boat wants the first frame's size, but cooling its six tonnes would slow the second frame.
-test "an unsold harvest stays if a boat would be short without it" {
-  var made = plant_with([:solid, :ice_mm(70)], [(2, 10)])
-  made.frames[0].can = 1
-  made.frames[0].cans = 1000
-  made.hoist.refill_minutes = 180
-  made.orders[0].departs = kept_full(made).jobs[1].span.end  // The second frame is just in time.
-  full = kept_full(made)
-  expect full.blocks_short() == 0 and full.unsold_harvests() == [0]
-  expect without_waste(made, full) is none
 }
 
 test "an order a month ahead takes no ice from the harbor example's boats" {

@@ -46,6 +46,12 @@ pub fn run(plant: Plant, tactics: Tactics) -> House {
   trial.run(Foreman(House(plant), tactics), House(plant))
 }
 
+pub fn kept_full(plant: Plant) -> House {
+  from plant
+
+  run(plant, Tactics { harvest_order: :keep_full, max_freezing: plant.frames.size })
+}
+
 // Narrow ranges make ties and overlaps common.
 type Hour = Int where 0 <= it <= 30
 type Few = Int where 1 <= it <= 15

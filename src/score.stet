@@ -13,3 +13,8 @@ pub fn cost(house: House) -> (i128, Int, Int) {
   tenths_of_kwh = (house.tank.kwh() * 10.0).round().to_int() else panic("the kWh are finite")
   (house.milligrams_short(), tenths_of_kwh, house.jobs.size)
 }
+
+// The weight of ice that the boats before a week's gap go without.
+pub fn early_milligrams_short(house: House) -> i128 {
+  house.milligrams_short_in(house.sales.first_items(house.plant.early_order_count()))
+}

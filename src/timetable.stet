@@ -37,11 +37,18 @@ pub Replay is Crew {
 }
 
 // Removes a turn and the same frame's next one, so that its later harvests stay harvests.
-pub fn Timetable.drop_cycle(edit self, at: Size) {
+fn Timetable.drop_cycle(edit self, at: Size) {
   frame = @turns.remove(at).frame
   if @turns[at..].find_where(turn => turn.frame == frame) is some(offset) {
     _ = @turns.remove(at + offset)
   }
+}
+
+// The jobs that `house` has done since `opening`, but for `house.jobs[job]` and that frame's next.
+pub fn without_cycle(opening: House, house: House, job: Size) -> Timetable {
+  var timetable = Timetable(house.jobs[opening.jobs.size..])
+  timetable.drop_cycle(job - opening.jobs.size)
+  timetable
 }
 
 fn random_frame(plant: Plant, can: CanId, edit rng: Rng) -> FrameId? {
