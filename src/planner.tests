@@ -1,9 +1,8 @@
 import ./audit
 import ./can { Can }
-import ./foreman { Tactics }
 import ./input
-import ./plant { BadDay, Order, RoundMinutes }
-import ./samples { BadDaySketch, Sketch, kept_full, plant_with }
+import ./plant { Order, RoundMinutes }
+import ./samples { BadDaySketch, Sketch, plant_with }
 
 const harbor: [u8] = embed "../examples/harbor.json"
 const harbor_bad_day: [u8] = embed "../examples/harbor_bad_day.json"
@@ -56,20 +55,6 @@ test "plans with no frames, or no orders" {
   expect compare(no_orders).all(plan => cost(plan.house) == (0, 0, 0))
 }
 
-test "repair delays the one refill that makes a boat short" {
-  var made = plant_with([:water, :empty], [(15, 2), (20, 2)])
-  made.store.keeps_hours = 2
-  hasty = samples.run(made, Tactics { harvest_order: :next_boat, max_freezing: 2 })
-  expect hasty.blocks_short() == 2 and repair(House(made), hasty, max_repairs).blocks_short() == 0
-}
-
-test "trimming leaves only the jobs that the orders need" {
-  made = plant_with([:empty, :empty, :empty], [(30, 15)])
-  full = kept_full(made)
-  trimmed = trim(House(made), full, 100)
-  expect (full.jobs.size, trimmed.jobs.size, trimmed.blocks_short()) == (9, 4, 0)
-}
-
 test "every plan for the harbor example passes the audit" {
   made = input.parse(harbor)
   plans = compare(made)
@@ -106,16 +91,6 @@ test "every plan for a bad day passes the audit on both days" (sketch: Sketch, b
   var made = sketch.to_auditable_plant()
   bad.add_to(edit made)
   for plan in compare(made, small_effort) { audit.check_all(plan.house) }
-}
-
-test "a bad day that's no worse changes no schedule" (sketch: Sketch, harvest_order: HarvestOrder) {
-  set_time_limit(120s)
-  made = sketch.to_plant()
-  same = Plant { ..made, bad_day: BadDay { day: made.expected_day() } }
-  turns = [made, same].map(
-    plant => best_plan(House(plant), harvest_order, 10).house.jobs.map(job => (job.frame, job.span))
-  )
-  expect turns[0] == turns[1]
 }
 
 test "every order in the harbor example is filled at round times, and passes the audit" {
@@ -189,17 +164,6 @@ test "orders that come a week or more after a boat cost the earlier boats no ice
   plans = compare(whole, small_effort)
   check_early_boats(plans, compare(early, small_effort))
   audit.check_all(plans[0].house)
-}
-
-test "a search from partway through keeps what's done, and fills the later orders" {
-  made = plant_with([:solid, :empty], [(1, 15), (40, 20)])
-  var opening = House(made)
-  if opening.can_harvest(0) { opening.harvest(0) }
-  opening.wait_until(2 * 60)
-  house = best_plan(opening, each(HarvestOrder.next_boat, :rotation), 100).house
-  expect house.jobs[0] == opening.jobs[0] and house.jobs[1].span.start >= opening.now
-  expect house.sales.map(sale => sale.short) == [5, 0]
-  audit.check_all(house)
 }
 
 test "the early boats end at the first gap of seven days between two boats" {

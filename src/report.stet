@@ -2,8 +2,8 @@
 import unicode { Align }
 import ./clock { date_and_time, time_of_day }
 import ./house { House }
-import ./planner { Plan }
 import ./plant { Plant }
+import ./search { Plan }
 import ./tank { Tank }
 
 type Row = List<Text>
