@@ -9,6 +9,9 @@ import ./plant {
 }
 import ./trial
 
+// Enough for a generated plant to go through every stage of the search.
+pub const small_effort = 100_000
+
 // A plant with a frame of ten 25 kg cans for each of `frames`. Each order is an hour and a number
 // of blocks.
 pub fn plant_with(frames: [Contents], orders: [(Int, Blocks)] = []) -> Plant {
