@@ -6,7 +6,7 @@ import ./can { Joules }
 import ./clock { Minute, Span }
 import ./plant { CanId, FrameId, Plant, Stock }
 import ./shelf { Lot, Shelf, unmelted }
-import ./tank { Tank, is_solid_run, stayed_solid }
+import ./tank { Tank, is_solid_run }
 
 // For how many minutes a frame had been solid on each day, when its harvest began.
 pub data Spare { expected_day: Size, bad_day: Size }
@@ -93,6 +93,11 @@ pub type House {
   claim every method except [harvest, refill, move] { identical(@jobs, old @jobs) }
   // No frame enters or leaves the brine without a job.
   claim every method except [harvest, refill, move] { @tank.has_same_frames_as(old @tank) }
+  // Neither tank's history is ever rewritten.
+  claim every method { @tank.remembers(old @tank) }
+  claim every method {
+    if @bad_tank is some(bad) and old @bad_tank is some(was) { bad.remembers(was) }
+  }
   // A harvest takes every can on the frame, and none of them has a liquid core.
   claim every job in @jobs {
     if job.task is :harvest(harvest) {
@@ -117,17 +122,6 @@ pub type House {
           and is_solid_run(@tank.heat_history, job.frame, until, spare.expected_day)
           and is_solid_run(bad.heat_history, job.frame, until, spare.bad_day)
           and min(spare.expected_day, spare.bad_day) >= min(bad_day.spare_minutes, until)
-      }
-    }
-  }
-  // On both days, the frame was solid in each of the spare minutes that the plan had before then.
-  claim if @bad_tank is some(bad) and @plant.bad_day is some(bad_day) {
-    every job in @jobs {
-      if job.task is :harvest(_) {
-        until = job.span.start - @plant.start
-        from = max(until - bad_day.spare_minutes, 0)
-        stayed_solid(@tank.heat_history, job.frame, from, until)
-          and stayed_solid(bad.heat_history, job.frame, from, until)
       }
     }
   }
@@ -280,9 +274,6 @@ fn House.load_departing_boats(edit self) {
 // Boats load as their minute passes, so a harvest that ends just as one departs is in time for it.
 pub fn House.pass_minute(edit self) {
   claim @now == old @now + 1
-  claim @tank.has_same_frames_as(old @tank)
-  claim @tank.remembers(old @tank)
-  claim if @bad_tank is some(bad) and old @bad_tank is some(was) { bad.remembers(was) }
 
   @load_departing_boats()
   minute = Span { start: @now, end: @now + 1 }
@@ -293,9 +284,6 @@ pub fn House.pass_minute(edit self) {
 
 pub fn House.wait_until(edit self, time: Minute) {
   claim @now == max(old @now, time)
-  claim @tank.has_same_frames_as(old @tank)
-  claim @tank.remembers(old @tank)
-  claim if @bad_tank is some(bad) and old @bad_tank is some(was) { bad.remembers(was) }
 
   while @now < time { @pass_minute() }
 }
@@ -424,12 +412,6 @@ pub fn House.harvest(edit self, frame: FrameId) {
     harvest.bad_day?.spare is some(spare)
       and is_solid_run(@tank.heat_history, frame, until, spare.expected_day)
       and is_solid_run(bad.heat_history, frame, until, spare.bad_day)
-  }
-
-  prove if @bad_tank is some(bad) and @plant.bad_day is some(bad_day) {
-    from = max(until - bad_day.spare_minutes, 0)
-    stayed_solid(@tank.heat_history, frame, from, until)
-      and stayed_solid(bad.heat_history, frame, from, until)
   }
 
   @shelves[harvest.can].add(fresh_lot(@plant, harvest.blocks, span.end))

@@ -54,7 +54,7 @@ spec fn was_solid(history: [List<Joules?>], frame: Int, elapsed: Int) -> Bool {
   history.get(elapsed) is some(heats) and heats.get(frame) is some(some(heat)) and heat <= 0.0
 }
 
-pub spec fn stayed_solid(history: [List<Joules?>], frame: Int, from: Int, until: Int) -> Bool {
+spec fn stayed_solid(history: [List<Joules?>], frame: Int, from: Int, until: Int) -> Bool {
   every elapsed in from..until { was_solid(history, frame, elapsed) }
 }
 
