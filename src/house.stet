@@ -1,10 +1,12 @@
 // The ice house at work: the tank, the hoist and the store on one clock.
 //
 // Every schedule is made by calling a House's methods, so its claims hold however clever or
-// mistaken the planner is.
+// mistaken the planner is. They're grouped by the rules of NOTES.md, and rules.stet spells them
+// out.
 import ./can { Joules }
 import ./clock { Minute, Span }
-import ./plant { CanId, FrameId, Plant, Stock }
+import ./plant { CanId, FrameId, Plant }
+import ./rules { opening_during }
 import ./shelf { Lot, Shelf, unmelted }
 import ./tank { Tank, is_solid_run }
 
@@ -29,50 +31,6 @@ pub fn Job.spare(self) -> Spare? {
 
 pub data Sale { can: CanId, blocks: Size, short: Size, loaded_at: Minute }
 
-spec fn opening_blocks(stock: [Stock], can: Int) -> Int {
-  stock.sum(lot => if lot.can == can { lot.blocks } else { 0 })
-}
-
-spec fn hoisted_blocks(jobs: [Job], can: Int) -> Int {
-  jobs.sum(job => if job.task is :harvest(harvest) and harvest.can == can {
-    harvest.blocks
-  } else {
-    0
-  })
-}
-
-spec fn loaded_blocks(sales: [Sale], can: Int) -> Int {
-  sales.sum(sale => if sale.can == can { sale.blocks } else { 0 })
-}
-
-// The blocks of one size that boats loaded in the minutes `from` to `to`, inclusive.
-spec fn loaded_during(sales: [Sale], can: Int, from: Int, to: Int) -> Int {
-  sales.sum(sale => if sale.can == can and from <= sale.loaded_at <= to { sale.blocks } else { 0 })
-}
-
-// The blocks of one size whose harvest had ended by `to`, and that hadn't melted by `from`.
-spec fn good_during(plant: Plant, jobs: [Job], can: Int, from: Int, to: Int) -> Int {
-  earliest = from - plant.store.keeps_hours * 60
-  opening_during(plant.stock, can, earliest, to) + hoisted_during(jobs, can, earliest, to)
-}
-
-spec fn opening_during(stock: [Stock], can: Int, from: Int, to: Int) -> Int {
-  stock.sum(lot => if lot.can == can and from <= lot.harvested <= to { lot.blocks } else { 0 })
-}
-
-spec fn hoisted_during(jobs: [Job], can: Int, from: Int, to: Int) -> Int {
-  jobs.sum(job => match job.task {
-    :harvest(harvest) if harvest.can == can and from <= job.span.end <= to => harvest.blocks
-    else => 0
-  })
-}
-
-spec fn is_refilled(jobs: [Job], frame: FrameId, after: Int, before: Int) -> Bool {
-  any at in 0..jobs.size {
-    after < at < before and jobs[at].frame == frame and jobs[at].task is :refill
-  }
-}
-
 pub type House {
   pub readonly plant: read Plant,
   pub readonly now: Minute,
@@ -82,129 +40,58 @@ pub type House {
   pub readonly jobs: List<Job> = [],
   pub readonly sales: List<Sale> = [],  // One for each order whose boat has left.
 }
+  // The parts fit together: one plant, one clock, and the same frames in the brine on both days.
   claim identical(@tank.plant, @plant) and @shelves.size == @plant.cans.size
+  claim @plant.is_in_time_order() and @plant.start <= @now
   claim identical(@tank.day, @plant.expected_day())
   claim identical(@bad_tank?.day, @plant.bad_day?.day)
   claim if @bad_tank is some(bad) {
     identical(bad.plant, @plant) and bad.has_same_frames_as(@tank)
   }
+
+  // Neither the plant nor a tank's history is ever rewritten.
   claim every method { identical(@plant, old @plant) }
-  // No job gets into the schedule without the claims on `harvest` or `refill`.
-  claim every method except [harvest, refill, move] { identical(@jobs, old @jobs) }
-  // No frame enters or leaves the brine without a job.
-  claim every method except [harvest, refill, move] { @tank.has_same_frames_as(old @tank) }
-  // Neither tank's history is ever rewritten.
   claim every method { @tank.remembers(old @tank) }
   claim every method {
     if @bad_tank is some(bad) and old @bad_tank is some(was) { bad.remembers(was) }
   }
-  // A harvest takes every can on the frame, and none of them has a liquid core.
-  claim every job in @jobs {
-    if job.task is :harvest(harvest) {
-      job.frame < @plant.frames.size
-        and harvest.can == @plant.frames[job.frame].can
-        and harvest.blocks == @plant.frames[job.frame].cans
-        and harvest.heat <= 0.0
-    }
-  }
-  // Nor has any of them one on the bad day.
-  claim every job in @jobs {
-    if job.task is :harvest(harvest) and @plant.bad_day is not none {
-      harvest.bad_day?.heat is some(heat) and heat <= 0.0
-    }
-  }
-  // The spare minutes that a harvest records are exact, and enough.
-  claim if @bad_tank is some(bad) and @plant.bad_day is some(bad_day) {
-    every job in @jobs {
-      if job.task is :harvest(harvest) {
-        until = job.span.start - @plant.start
-        harvest.bad_day?.spare is some(spare)
-          and is_solid_run(@tank.heat_history, job.frame, until, spare.expected_day)
-          and is_solid_run(bad.heat_history, job.frame, until, spare.bad_day)
-          and min(spare.expected_day, spare.bad_day) >= min(bad_day.spare_minutes, until)
-      }
-    }
-  }
-  // A harvested frame stays empty until it's refilled, so there's a refill between any two
-  // harvests.
-  claim every at, job in @jobs {
-    if job.task is :harvest(_) and @tank.heats.get(job.frame) is some(some(_)) {
-      is_refilled(@jobs, job.frame, at, @jobs.size)
-    }
-  }
-  claim every later, job in @jobs {
-    every earlier in 0..later {
-      if job.task is :harvest(_)
-          and @jobs[earlier].task is :harvest(_)
-          and @jobs[earlier].frame == job.frame {
-        is_refilled(@jobs, job.frame, earlier, later)
-      }
-    }
-  }
-  // The hoist moves one frame at a time.
+
+  // No liquid core.
+  claim rules.harvests_are_solid(@plant, @jobs)
+  claim if @bad_tank is some(bad) { rules.harvests_have_time_to_spare(@plant, @jobs, @tank, bad) }
+  claim rules.frames_stay_empty_until_refilled(@jobs, @tank)
+  claim rules.frames_are_refilled_between_harvests(@jobs)
+
+  // Whole frames.
+  claim rules.harvests_take_every_can(@plant, @jobs)
+
+  // One hoist. No job gets into the schedule without the claims on `harvest` or `refill`, and no
+  // frame enters or leaves the brine without a job.
   claim every job in @jobs { job.span.start < job.span.end <= @now }
-  claim every later in 0..@jobs.size {
-    every earlier in 0..later { @jobs[earlier].span.end <= @jobs[later].span.start }
+  claim rules.jobs_never_overlap(@jobs)
+  claim if @plant.hoist.needs_power { rules.jobs_avoid_cuts(@plant, @jobs) }
+  claim every method except [harvest, refill, move] { identical(@jobs, old @jobs) }
+  claim every method except [harvest, refill, move] { @tank.has_same_frames_as(old @tank) }
+
+  // The books. Each shelf balances its own, and these say where its blocks came from and went.
+  claim every can, shelf in @shelves {
+    shelf.harvested == rules.harvested_blocks(@plant, @jobs, can)
   }
-  // With rounding, every job starts at a round number of minutes past the hour.
+  claim every can, shelf in @shelves { shelf.sold == rules.loaded_blocks(@sales, can) }
+
+  // No false promise.
+  claim rules.sales_match_orders(@plant, @sales)
+  claim rules.boats_load_on_time(@plant, @sales, @now)
+  claim rules.boats_load_only_good_ice(@plant, @jobs, @sales)
+  claim rules.shelves_hold_only_unsold_ice(@plant, @jobs, @sales, @shelves, @now)
+
+  // Cold is never free. Tank has the claims on what happens in each minute.
+  claim rules.ran_with_entered_cuts(@plant, @tank, @now)
+  claim if @bad_tank is some(bad) { rules.ran_with_stretched_cuts(@plant, bad, @now) }
+
+  // Round times.
   claim if @plant.round_minutes is some(step) {
     every job in @jobs { job.span.start.floor_mod(60) % step == 0 }
-  }
-  // An electric hoist never works in a power cut.
-  claim if @plant.hoist.needs_power {
-    every job in @jobs {
-      every cut in @plant.power_cuts { job.span.end <= cut.start or cut.end <= job.span.start }
-    }
-  }
-  claim if @plant.hoist.needs_power and @plant.bad_day?.day is some(day) {
-    every job in @jobs { not @plant.is_cut_on(day, job.span.start, job.span.end) }
-  }
-  // The tank runs once for each minute on the clock, and has power only outside the cuts.
-  claim @tank.power_history.size == @now - @plant.start
-  claim every elapsed, had_power in @tank.power_history {
-    had_power == not any cut in @plant.power_cuts { cut.start <= @plant.start + elapsed < cut.end }
-  }
-  claim if @bad_tank is some(bad) {
-    bad.power_history.size == @now - @plant.start
-      and every elapsed, had_power in bad.power_history {
-        had_power
-          == not @plant.is_cut_on(bad.day, @plant.start + elapsed, @plant.start + elapsed + 1)
-      }
-  }
-  // Ice enters the books only as opening stock or from the hoist, and is sold only to boats.
-  claim every can, shelf in @shelves {
-    shelf.harvested == opening_blocks(@plant.stock, can) + hoisted_blocks(@jobs, can)
-  }
-  claim every can, shelf in @shelves { shelf.sold == loaded_blocks(@sales, can) }
-  // Each block that a boat ordered is either loaded, in the right size, or counted as short.
-  claim @sales.size <= @plant.orders.size
-  claim every id, sale in @sales {
-    sale.can == @plant.orders[id].can and sale.blocks + sale.short == @plant.orders[id].blocks
-  }
-  // Each boat loads in the minute that it leaves, and none is passed over.
-  claim @plant.is_in_time_order() and @plant.start <= @now
-  claim every id, sale in @sales {
-    sale.loaded_at == @plant.orders[id].departs and sale.loaded_at <= @now
-  }
-  claim if @plant.orders.get(@sales.size) is some(next) { @now <= next.departs }
-  // The boats that leave in any stretch of time load no more than the ice that was in the store,
-  // unmelted, during it. The second claim says that this leaves enough for what's on the shelves.
-  claim every can in 0..@shelves.size {
-    every from: Minute {
-      every to: Minute {
-        loaded_during(@sales, can, from, to) <= good_during(@plant, @jobs, can, from, to)
-      }
-    }
-  }
-  claim every can, shelf in @shelves {
-    every from: Minute {
-      every to: Minute {
-        if @now <= to {
-          loaded_during(@sales, can, from, to) + unmelted(shelf.lots, from)
-            <= good_during(@plant, @jobs, can, from, to)
-        }
-      }
-    }
   }
 
 // The last boat has left, and every one of the plant's orders has its sale.

@@ -1,4 +1,4 @@
-import ./plant { BadDay, Day, RoundMinutes }
+import ./plant { BadDay, Day, RoundMinutes, Stock }
 import ./samples { plant_with }
 
 test "a frame with the thinnest liquid core can't be harvested" {
