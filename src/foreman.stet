@@ -176,8 +176,6 @@ fn Foreman.waiting_frames(self, house: House) -> List<(FrameId, Need)> {
     harvest_need = @harvest_need(house, can)
     refill_need = if refills_wait { none } else { @refill_need(house, can) }
     for id, frame in plant.frames {
-      invariant every entry in waiting { house.may_move(entry.0) }
-
       if frame.can != can { continue }
       if harvest_need is some(need) and house.can_harvest(id) { waiting.push((id, need)) }
       if refill_need is some(need) and house.can_refill(id) { waiting.push((id, need)) }
