@@ -140,6 +140,7 @@ fn Foreman.harvest_need(self, house: House, can: CanId) -> Need? {
 fn Foreman.refill_need(self, house: House, can: CanId) -> Need? {
   plant = house.plant
   var coming = List<FrameId>()
+  coming.reserve(plant.frames.size)
   for id, frame in plant.frames {
     if frame.can == can and not house.tank.is_empty(id) { coming.push(id) }
   }
@@ -175,6 +176,7 @@ fn Foreman.waiting_frames(self, house: House) -> List<(FrameId, Need)> {
 
     harvest_need = @harvest_need(house, can)
     refill_need = if refills_wait { none } else { @refill_need(house, can) }
+    if harvest_need is none and refill_need is none { continue }  // This only saves time.
     for id, frame in plant.frames {
       if frame.can != can { continue }
       if harvest_need is some(need) and house.can_harvest(id) { waiting.push((id, need)) }

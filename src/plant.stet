@@ -166,8 +166,8 @@ pub spec fn Plant.is_cut_on(self, day: Day, from: Int, to: Int) -> Bool {
 }
 
 // Widening the span comes to the same as stretching every cut. It's never widened past the start,
-// since a cut that had ended by then isn't stretched.
-pub fn Plant.has_power(self, day: Day, during: Span) -> Bool {
+// since a cut that had ended by then isn't stretched. It's inline because every minute calls it.
+pub inline fn Plant.has_power(self, day: Day, during: Span) -> Bool {
   claim result == not @is_cut_on(day, during.start, during.end)
 
   widened = Span {
